@@ -1,0 +1,57 @@
+// Points, and the test of whether a piece of thread crosses a needle.
+//
+// Every position is a whole number of tenths of a millimeter, with y pointing down. So the test
+// never rounds, and a needle's count is exact.
+
+pub const millimeter = 10
+pub const centimeter = 100
+pub const meter = 10_000
+
+// This is far more room than the cloth needs, and small enough that no product overflows.
+pub type Coordinate = Int where -meter <= it <= meter
+
+pub data Point { x: Coordinate, y: Coordinate }
+pub data Segment { from: Point, to: Point }
+
+pub fn Point.distance_to(self, other: Point) -> F64 { F64(other.x - @x).hypot(F64(other.y - @y)) }
+
+pub fn Segment.length(self) -> F64 { @from.distance_to(@to) }
+
+// This is positive on one side of the segment's line, negative on the other, and zero on it.
+fn Segment.offset_of(self, point: Point) -> Int {
+  (@to.x - @from.x) * (point.y - @from.y) - (@to.y - @from.y) * (point.x - @from.x)
+}
+
+// A point that's exactly on the needle's line counts as being a hair to one side of it. So a thread
+// that passes over the needle at a joint between two pieces is counted once, and not twice.
+fn changes_sides(piece: Segment, needle: Segment) -> Bool {
+  (needle.offset_of(piece.from) > 0) != (needle.offset_of(piece.to) > 0)
+}
+
+pub fn crosses(piece: Segment, needle: Segment) -> Bool {
+  claim result == (changes_sides(piece, needle) and meets_between_ends(piece, needle))
+
+  if not changes_sides(piece, needle) { return false }
+  (eye, tip) = (piece.offset_of(needle.from), piece.offset_of(needle.to))
+  eye <= 0 <= tip or tip <= 0 <= eye
+}
+
+// The schoolbook test. The two lines meet at `from + t * (to - from)` along the needle, where t is
+// `above / below`, and that's on the needle if t is from 0 to 1.
+spec fn meets_between_ends(piece: Segment, needle: Segment) -> Bool {
+  (across, down) = (piece.to.x - piece.from.x, piece.to.y - piece.from.y)
+  above = (piece.from.x - needle.from.x) * down - (piece.from.y - needle.from.y) * across
+  below = (needle.to.x - needle.from.x) * down - (needle.to.y - needle.from.y) * across
+  below != 0 and (0 <= above <= below or below <= above <= 0)
+}
+
+// It makes no difference which way the thread was laid.
+pub proof fn crosses_either_way(piece: Segment, needle: Segment) {
+  claim crosses(piece, needle) == crosses(Segment { from: piece.to, to: piece.from }, needle)
+}
+
+// Where a piece that crosses the needle does so, from 0 at the needle's eye to 1 at its tip.
+pub fn crossing_place(piece: Segment, needle: Segment) -> F64 {
+  (eye, tip) = (F64(piece.offset_of(needle.from)), F64(piece.offset_of(needle.to)))
+  eye / (eye - tip)
+}
