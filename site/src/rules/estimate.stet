@@ -1,0 +1,71 @@
+// Estimates the thread's length from the needles alone.
+//
+// A needle of length l, dropped at random on an area A that holds a length L of thread, is crossed
+// 2 l L / (π A) times on average. That's Buffon's needle, and it holds for thread of any shape.
+// It's solved for L in each patch by itself, and the patches are then added up.
+import ./buffon
+import ./cloth { Patch }
+import ./needle { Reading }
+
+// π/2 is taken as 355/226, which is right to seven digits and keeps the sums in whole numbers.
+const half_pi_above = 355
+const half_pi_below = 226
+
+pub data Tally { needles: Int = 0, crossings: Int = 0 }
+
+pub fn tally(readings: [Reading], patch: Patch) -> Tally {
+  Tally {
+    needles: readings.count(reading => reading.needle.patch() == patch),
+    crossings: readings.sum(reading => if reading.needle.patch() == patch {
+      reading.crossings
+    } else {
+      0
+    }),
+  }
+}
+
+// Crossings for each needle.
+pub fn Tally.rate(self) -> F64? {
+  if @needles == 0 { none } else { F64(@crossings) / F64(@needles) }
+}
+
+// How much thread an area holds, if these needles are a fair sample of it.
+fn Tally.length_over(self, area: Int) -> Int? {
+  if @needles == 0 { return none }
+  half_pi_above * area * @crossings / (half_pi_below * needle.length * @needles)
+}
+
+// This is none for a patch that has no needles. It's unknown, which isn't the same as empty.
+pub fn length_in(readings: [Reading], patch: Patch) -> Int? {
+  claim (result is none) == (buffon.needles_in(readings, patch) == 0)
+  claim (result else 0) == buffon.share(readings, patch)
+
+  tally(readings, patch).length_over(patch.area())
+}
+
+// The thread under the patches that have needles. Nothing is assumed about the others.
+pub fn length(readings: [Reading]) -> Int {
+  claim result == buffon.total(readings)
+
+  var total = 0
+  for patch in cloth.patches {
+    if length_in(readings, patch) is some(share) { total += share }
+  }
+
+  total
+}
+
+pub fn unknown_patches(readings: [Reading]) -> List<Patch> {
+  claim every patch: Patch {
+    result.has(patch) == (every reading in readings { reading.needle.patch() != patch })
+  }
+
+  cloth.patches.filter(patch => not readings.any(reading => reading.needle.patch() == patch))
+}
+
+// What a careless surveyor would get, by averaging all the needles wherever they fell. It's only
+// shown at the end, for comparison.
+pub fn unweighted_length(readings: [Reading]) -> Int? {
+  all = Tally { needles: readings.size, crossings: readings.sum(reading => reading.crossings) }
+  all.length_over(cloth.width * cloth.height)
+}
