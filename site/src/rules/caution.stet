@@ -1,0 +1,37 @@
+// Reasons not to trust the estimate of length too far.
+import math
+import ./angle { Lean }
+import ./cloth { Patch }
+import ./estimate
+import ./needle { Reading }
+
+// About how far luck may have moved the estimate of the known patches. It's one standard error.
+pub fn margin(readings: [Reading]) -> Int {
+  math.sum_of(cloth.patches, patch => variance_in(readings, patch)).sqrt().round().to_int_clamped()
+}
+
+fn variance_in(readings: [Reading], patch: Patch) -> F64 {
+  own = readings.filter(reading => reading.needle.patch() == patch)
+  rate = estimate.tally(own, patch).rate() else return 0.0
+  count = F64(own.size)
+
+  // A few needles may agree by chance, so the spread starts from a guess that's worth one needle.
+  guess = max(rate, 1.0)
+  spread = (guess + math.sum_of(own, reading => (F64(reading.crossings) - rate).powi(2))) / count
+  length_for_each_crossing = math.pi / 2.0 * F64(patch.area()) / F64(needle.length)
+  length_for_each_crossing.powi(2) * spread / count
+}
+
+// The patches whose needles were mostly aimed the same way. Buffon's formula expects needles in all
+// directions, so combed thread will fool it there. Aiming as many at right angles evens them out.
+pub fn lopsided_patches(readings: [Reading]) -> List<Patch> {
+  cloth.patches.filter(patch => {
+    own = readings.filter(reading => reading.needle.patch() == patch)
+    var aim = Lean {}
+    for reading in own {
+      if reading.needle.is_aimed { aim += angle.lean(F64(reading.needle.angle)) }
+    }
+
+    aim.strength() > 0.51 * F64(own.size)
+  })
+}

@@ -1,0 +1,43 @@
+import ./helpers { block, reading, throw }
+import ./puzzle { Kind, Puzzle }
+
+test "the grain is the direction in which needles are crossed least" {
+  readings = [
+    reading("B2", 0, angle: 30),
+    reading("B2", 3, angle: 90),
+    reading("B2", 3, angle: 150),
+  ]
+  expect direction(readings) == 30
+  expect sectors(readings).map(it => it.rate) == [none, some(0.0), none, some(1.5), none, some(1.5)]
+}
+
+test "the grain is unknown with too few directions, or with no difference between them" {
+  expect direction([]) is none
+  expect direction([reading("B2", 0, angle: 0), reading("B2", 5, angle: 90)]) is none
+  expect direction([0, 60, 120].map(it => reading("B2", 2, angle: it))) is none
+}
+
+test "a direction that was only thrown at a crowded patch isn't taken to be across the grain" {
+  readings = [reading("A1", 9, angle: 0), reading("B1", 1, angle: 60), reading("C1", 1, angle: 120)]
+  expect direction(readings) is none
+  expect sectors(readings).all(it => it.rate is none)
+}
+
+// The middle error of fifteen threads. A blind guess would be 45° out.
+fn usual_error(kind: Kind, handfuls: Int) -> Int {
+  errors = List.filled_by(15, i => {
+    laid = Puzzle { kind, number: i + 1 }.thread()
+    var readings = List<Reading>()
+    throw(edit readings, laid, block("A1", "F4"), :any_way, handfuls, i)
+    angle.between(direction(readings) else panic("no grain"), laid.grain().angle())
+  })
+
+  errors.sorted()[7]
+}
+
+test "a round's needles give a rough grain, and more needles close in on the true one" {
+  set_time_limit(120s)
+  kind = each(Kind.all)
+  expect usual_error(kind, 12) <= 22
+  expect usual_error(kind, 100) <= 7
+}
