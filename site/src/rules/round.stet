@@ -1,0 +1,77 @@
+// One round of the game: a hidden thread, the needles on it, and at last the player's guess.
+import ./angle { Angle }
+import ./cloth { Block }
+import ./geometry { Point, meter }
+import ./handful { Fall }
+import ./needle { Reading }
+import ./puzzle { Puzzle }
+import ./thread { Thread }
+
+pub const tape_length = 25 * meter
+pub type Ribbon = Int where 0 <= it <= tape_length
+
+pub data Guess { ribbon: Ribbon, grain: Angle, knot: Point }
+
+// The thread is private, so nothing can draw it or measure it except through `uncovered`.
+pub type Round {
+  pub readonly puzzle: Puzzle,
+  pub readonly readings: List<Reading>,
+  pub readonly handfuls_left: Int,
+  pub readonly guess: Guess?,
+  thread: Thread,
+  luck: u32,
+}
+  // Every needle reports the exact number of times that the thread crosses it.
+  claim every reading in @readings { reading.crossings == @thread.crossings(reading.needle) }
+  // Every needle is either on the cloth or still to be thrown.
+  claim @handfuls_left >= 0
+  claim @readings.size + @handfuls_left * handful.size == @puzzle.kind.handfuls * handful.size
+
+pub fn Round.new(puzzle: Puzzle, luck: u32) -> Round {
+  Round {
+    puzzle,
+    readings: [],
+    handfuls_left: puzzle.kind.handfuls,
+    guess: none,
+    thread: puzzle.thread(),
+    luck,
+  }
+}
+
+pub fn Round.can_scatter(self) -> Bool { @handfuls_left > 0 and @guess is none }
+
+pub fn Round.scatter(edit self, block: Block, fall: Fall) -> Bool {
+  claim result == (old @handfuls_left > 0 and old @guess is none)
+  claim if not result { identical(self, old self) }
+  claim if result { @handfuls_left == old @handfuls_left - 1 }
+  claim @readings[..old @readings.size] == old @readings
+  claim every i in old @readings.size..@readings.size { block.has(@readings[i].needle.patch()) }
+  claim identical(@thread, old @thread) and @guess == old @guess
+
+  if not @can_scatter() { return false }
+  needles = handful.scatter(block, fall, @readings, @luck)
+  landed = needles.map(needle => Reading { needle, crossings: @thread.crossings(needle) })
+  @readings.extend(landed)
+  @handfuls_left -= 1
+  true
+}
+
+// A ribbon can only be cut once.
+pub fn Round.cut(edit self, guess: Guess) -> Bool {
+  claim result == (old @guess is none)
+  claim if result {
+    identical(self, Round { ..old self, guess: some(guess) })
+  } else {
+    identical(self, old self)
+  }
+
+  if @guess is not none { return false }
+  @guess = guess
+  true
+}
+
+pub fn Round.uncovered(self) -> Thread? {
+  claim (result is none) == (@guess is none)
+
+  if @guess is none { none } else { @thread }
+}
