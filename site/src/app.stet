@@ -1,5 +1,10 @@
-import ./rules/geometry
+import ./views/worktable { Worktable }
 
 view Page() {
-  <main class="flow narrow"><h1>"Needles on a Hidden Thread"</h1></main>
+  <div class="page dark">
+    <header class="masthead"><h1>"Needles on a Hidden Thread"</h1></header>
+    <main>
+      <div class="worktable"><Worktable/></div>
+    </main>
+  </div>
 }

@@ -1,0 +1,103 @@
+// Draws the cloth, as an indigo patchwork with white stitching.
+import browser
+import math { pi, tau }
+import ../rules/cloth { Patch }
+import ./brush { Brush }
+import ./layout { Area, Place }
+
+const dyes: [Str] = ["#2c4a7c", "#3a5f94", "#24406e", "#476fa3", "#31548a"]
+const floss = "rgb(232 238 250 / 0.34)"
+
+// None of these has a direction, which could be mistaken for the thread's grain.
+type Motif = crosses | waves | rings | stars
+
+pub fn draw_border(brush: Brush) {
+  brush.fill(
+    Area { ..layout.quilt, y: layout.quilt.y + 4.0 }.grown(2.0),
+    "rgb(0 0 0 / 0.35)",
+    radius: 12.0,
+  )
+  brush.fill(layout.quilt, "#1a2947", radius: 10.0)
+  brush.stitched(
+    7.0,
+    5.0,
+    () => brush.outline(layout.quilt.grown(-5.0), "#c8553d", 1.4, radius: 6.0),
+  )
+  for patch in cloth.patches {
+    (name, middle) = (patch.name(), layout.patch_area(patch).middle())
+    if patch.row == 0 {
+      brush.write(name[..1], Place { ..middle, y: layout.patchwork.y - 13.0 }, 13.0, "#9fb0d0")
+    }
+
+    if patch.column == 0 {
+      brush.write(name[1..], Place { ..middle, x: layout.patchwork.x - 14.0 }, 13.0, "#9fb0d0")
+    }
+  }
+}
+
+pub fn draw_unknown(brush: Brush, patch: Patch) {
+  area = layout.patch_area(patch)
+  dye = dyes[(patch.column * 2 + patch.row * 3 + patch.row / 2) % dyes.size]
+  brush.fill(area, dye)
+  brush.inside(
+    area.grown(-7.0),
+    () => embroider(brush, area, Motif.all[(patch.column + patch.row * 2 + patch.row / 2) % 4]),
+  )
+  brush.disc(area.middle(), 17.0 * brush.text_scale, dye)
+  brush.write("?", area.middle() + Place { x: 0.0, y: 1.0 }, 22.0, "#e8eefa")
+}
+
+pub fn draw_seams(brush: Brush) {
+  for patch in cloth.patches {
+    area = layout.patch_area(patch)
+    brush.outline(area, "#0d1526", 1.5)
+    brush.stitched(5.0, 4.0, () => brush.outline(area.grown(-4.0), "rgb(232 238 250 / 0.26)", 1.0))
+  }
+}
+
+fn embroider(brush: Brush, area: Area, motif: Motif) {
+  brush.pen.begin_path()
+  for row in -4..=4 {
+    for column in -4..=4 {
+      add_motif(
+        brush,
+        motif,
+        area.middle() + Place { x: F64(column), y: F64(row) } * 22.0,
+        row % 2 != 0,
+      )
+    }
+  }
+
+  brush.stitched(
+    3.0,
+    if motif is :waves | :rings { 3.0 } else { 0.0 },
+    () => brush.stroke(floss, 1.0),
+  )
+}
+
+fn add_motif(brush: Brush, motif: Motif, at: Place, is_odd_row: Bool) {
+  match motif {
+    :crosses => for degrees in [0.0, 90.0] { add_spoke(brush, at, degrees, 4.0) }
+    :stars => for degrees in [30.0, 90.0, 150.0] {
+      add_spoke(
+        brush,
+        Place { ..at, x: at.x + (if is_odd_row { 11.0 } else { 0.0 }) },
+        degrees,
+        4.0,
+      )
+    }
+    :rings => add_arc(brush, at, 15.5, tau)
+    :waves => for radius in [11.0, 6.0] {
+      add_arc(brush, Place { ..at, x: at.x + (if is_odd_row { 11.0 } else { 0.0 }) }, radius, pi)
+    }
+  }
+}
+
+fn add_spoke(brush: Brush, middle: Place, degrees: F64, reach: F64) {
+  brush.add_line(middle - layout.heading(degrees) * reach, middle + layout.heading(degrees) * reach)
+}
+
+fn add_arc(brush: Brush, middle: Place, radius: F64, sweep: F64) {
+  brush.pen.move_to(middle.x - radius, middle.y)
+  brush.pen.arc(middle.x, middle.y, radius, pi, pi + sweep)
+}
