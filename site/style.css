@@ -3,7 +3,7 @@
 @palette { color: #b5352a; gray: warm }
 
 :root {
-  --font-heading: "Iowan Old Style", "Palatino Linotype", Palatino, Georgia, serif;
+  --font-heading: "Iowan Old Style", "Palatino Linotype", Palatino, serif;
   --paper: #f6eedd;
   --ink: #2c2419;
   --faded-ink: #6b5d48;
@@ -14,6 +14,7 @@
 }
 
 body {
+  min-height: 100dvh;
   background: #1b1410 radial-gradient(120% 90% at 38% 30%, #3d2c20, #1b1410) fixed;
 }
 
@@ -56,7 +57,49 @@ canvas {
   user-select: none;
 }
 
+/* The sheet of paper beside the picture. */
+
+.sheet {
+  --secondary: #e8dcc2;
+  --muted: #e8dcc2;
+  margin-top: 0.6rem;
+  border-radius: 0.5rem;
+  background: var(--paper);
+  color: var(--ink);
+  box-shadow: 0 4px 14px rgb(0 0 0 / 0.45);
+  outline: none;
+}
+
+.sheet > section {
+  display: grid;
+  grid-template-columns: minmax(0, 1fr);
+  gap: 0.6rem;
+  padding: 0.9rem 1.15rem 1rem;
+}
+
+.sheet > section + section { border-top: 1.5px dashed var(--rule); }
+.sheet header { display: flex; align-items: center; justify-content: space-between; gap: 0.5rem; }
+.sheet h2 { font: 600 1.3rem/1.2 var(--font-heading); }
+.sheet p { margin: 0; color: var(--faded-ink); font-size: 0.85rem; line-height: 1.4; }
+.sheet footer { display: flex; gap: 0.5rem; }
+.sheet footer > * { flex: 1 1 auto; }
+
+.pincushion { display: grid; justify-items: end; font-size: 0.78rem; color: var(--faded-ink); }
+.pincushion > :first-child { display: flex; gap: 3px; }
+.pincushion i { width: 8px; height: 8px; border-radius: 50%; background: var(--thread); }
+.pincushion i.spent { background: var(--rule); }
+
+.falls { display: flex; align-items: center; gap: 0.6rem; }
+.falls .segmented { flex: none; }
+
+.slider { display: flex; flex: 1; align-items: center; gap: 0.4rem; min-width: 0; }
+.slider input { flex: 1; min-width: 0; }
+.slider output { min-width: 2.2em; text-align: right; font-variant-numeric: tabular-nums; }
+
+.direction { flex: none; width: 1.6rem; fill: var(--indigo); stroke: var(--indigo); stroke-width: 0.7; }
+
 @media (width < 56rem) {
+  .sheet { margin: 0.25rem 0.5rem; }
   .page { padding-inline: 0; }
   .masthead { padding-inline: 0.75rem 0.25rem; }
   h1 { font-size: 1.05rem; }

@@ -6,7 +6,7 @@ import ./layout { Area, Place }
 // `text_scale` is over 1 when the picture is small, so that its words can still be read.
 pub data Brush { pen: CanvasRenderingContext2D, text_scale: F64 }
 
-const typeface = `"Iowan Old Style", "Palatino Linotype", Palatino, Georgia, serif`
+const typeface = `"Iowan Old Style", "Palatino Linotype", Palatino, serif`
 
 pub fn Brush.fill(self, area: Area, color: Str, radius: F64 = 0.0) {
   @pen.fill_style = color
@@ -59,9 +59,15 @@ pub fn Brush.write(
   size: F64,
   color: Str,
   align: CanvasTextAlign = :center,
-  style: Str = "",
+  is_figure: Bool = false,
 ) {
-  @pen.font = "{style} {size * @text_scale}px {typeface}"
+  pixels = size * @text_scale
+  @pen.font = if is_figure {
+    "700 {pixels}px system-ui, sans-serif"
+  } else {
+    "{pixels}px {typeface}"
+  }
+
   @pen.text_align = align
   @pen.text_baseline = :middle
   @pen.fill_style = color

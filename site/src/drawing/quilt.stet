@@ -1,7 +1,9 @@
 // Draws the cloth, as an indigo patchwork with white stitching.
 import browser
 import math { pi, tau }
-import ../rules/cloth { Patch }
+import ../rules/cloth { Block, Patch }
+import ../rules/handful { Fall }
+import ../words
 import ./brush { Brush }
 import ./layout { Area, Place }
 
@@ -45,6 +47,45 @@ pub fn draw_unknown(brush: Brush, patch: Patch) {
   )
   brush.disc(area.middle(), 17.0 * brush.text_scale, dye)
   brush.write("?", area.middle() + Place { x: 0.0, y: 1.0 }, 22.0, "#e8eefa")
+}
+
+// A patch that has needles goes dark, so that they shine on it, and smolders if it's crowded.
+pub fn draw_known(brush: Brush, patch: Patch, rate: F64) {
+  area = layout.patch_area(patch)
+  brush.fill(area, "#111a30")
+  brush.fill(area, "rgb(190 50 80 / {0.62 * min(rate / 7.0, 1.0)})")
+}
+
+pub fn draw_share(brush: Brush, patch: Patch, length: Int) {
+  area = layout.patch_area(patch)
+  corner = Place { x: area.right() - 9.0, y: area.bottom() - 8.0 - 7.0 * brush.text_scale }
+  brush.write(words.meters(length), corner, 11.5, "rgb(214 224 244 / 0.75)", align: :right)
+}
+
+// Marks the patches that the next handful would fall on.
+pub fn draw_aim(brush: Brush, block: Block, fall: Fall) {
+  area = layout.area_of(block)
+  brush.fill(area, "rgb(255 226 150 / 0.12)")
+  brush.outline(area, "#ffe296", 2.5, radius: 3.0)
+  for patch in block.patches() {
+    patch_area = layout.patch_area(patch)
+    for i, offset in [-0.28, 0.0, 0.28] {
+      degrees = if fall is :one_way(chosen) {
+        F64(chosen)
+      } else {
+        F64(patch.index() * 47 + i * 60)
+      }
+
+      brush.pen.begin_path()
+      add_spoke(
+        brush,
+        Place { x: patch_area.middle().x + offset * patch_area.width, y: patch_area.y + 22.0 },
+        degrees,
+        11.0,
+      )
+      brush.stroke("rgb(255 226 150 / 0.6)", 1.5)
+    }
+  }
 }
 
 pub fn draw_seams(brush: Brush) {

@@ -1,16 +1,38 @@
 // Puts the whole picture together.
 import browser
-import ../rules/cloth
+import ../rules/cloth { Block }
+import ../rules/estimate
+import ../rules/handful { Fall }
+import ../rules/needle { Reading }
 import ./brush { Brush }
 import ./layout
+import ./needles
 import ./quilt
 
+// All that the picture shows. `since_throw` is in seconds.
+pub data Scene { readings: List<Reading>, since_throw: F64, aim: Block?, fall: Fall }
+
 // `shown_width` is the canvas's width on the page, in CSS pixels.
-pub fn draw(canvas: HTMLCanvasElement, shown_width: F64) {
+pub fn draw(canvas: HTMLCanvasElement, shown_width: F64, scene: Scene) {
   brush = fresh_brush(canvas, shown_width) else return
+  draw_cloth(brush, scene)
+}
+
+fn draw_cloth(brush: Brush, scene: Scene) {
+  landed = scene.readings[..needles.landed_count(scene.readings.size, scene.since_throw)]
   quilt.draw_border(brush)
-  for patch in cloth.patches { quilt.draw_unknown(brush, patch) }
+  for patch in cloth.patches {
+    match estimate.tally(landed, patch).rate() {
+      some(rate) => quilt.draw_known(brush, patch, rate)
+      none => quilt.draw_unknown(brush, patch)
+    }
+
+    if estimate.length_in(landed, patch) is some(length) { quilt.draw_share(brush, patch, length) }
+  }
+
   quilt.draw_seams(brush)
+  if scene.aim is some(block) { quilt.draw_aim(brush, block, scene.fall) }
+  needles.draw_glowing(brush, scene.readings, scene.since_throw)
 }
 
 // Wipes the canvas, and gives it one pixel for each of the screen's.

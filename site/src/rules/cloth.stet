@@ -60,6 +60,8 @@ claim every patch: Patch { patches[patch.index()] == patch }
 // A rectangle of patches, given by any two of its opposite corners.
 pub data Block { start: Patch, end: Patch }
 
+pub const whole = Block { start: patches[0], end: patches[patch_count - 1] }
+
 pub fn Block.of(patch: Patch) -> Block { Block { start: patch, end: patch } }
 
 pub fn Block.top_left(self) -> Patch {

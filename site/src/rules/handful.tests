@@ -1,5 +1,3 @@
-const whole_cloth = Block { start: cloth.patches[0], end: cloth.patches[23] }
-
 fn unread(needles: [Needle]) -> List<Reading> {
   needles.map(needle => Reading { needle, crossings: 0 })
 }
@@ -11,8 +9,8 @@ test "a handful is shared out evenly" (block: Block, fall: Fall, luck: u32) {
 }
 
 test "two handfuls over the whole cloth reach every patch" (luck: u32) {
-  first = unread(scatter(whole_cloth, :any_way, [], luck))
-  both = first + unread(scatter(whole_cloth, :any_way, first, luck))
+  first = unread(scatter(cloth.whole, :any_way, [], luck))
+  both = first + unread(scatter(cloth.whole, :any_way, first, luck))
   expect cloth.patches.all(patch => count_in(patch, both) == 1)
 }
 

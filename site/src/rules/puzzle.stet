@@ -18,6 +18,9 @@ pub type Number = Int where 1 <= it <= highest_number
 // The same kind and number always give the same thread, so a friend can be sent it.
 pub data Puzzle { kind: Kind, number: Number }
 
+// Seeds the needles. Two people who make the same throws at a puzzle get the same needles.
+pub fn Puzzle.luck(self) -> u32 { u32((Int(@kind) + 1) * (highest_number + 1) + @number) }
+
 // With less grain than this, guessing its direction would be a matter of luck.
 const least_grain = 0.27
 const most_tries = 20

@@ -19,7 +19,6 @@ pub type Round {
   pub readonly handfuls_left: Int,
   pub readonly guess: Guess?,
   thread: Thread,
-  luck: u32,
 }
   // Every needle reports the exact number of times that the thread crosses it.
   claim every reading in @readings { reading.crossings == @thread.crossings(reading.needle) }
@@ -27,14 +26,13 @@ pub type Round {
   claim @handfuls_left >= 0
   claim @readings.size + @handfuls_left * handful.size == @puzzle.kind.handfuls * handful.size
 
-pub fn Round.new(puzzle: Puzzle, luck: u32) -> Round {
+pub fn Round.new(puzzle: Puzzle) -> Round {
   Round {
     puzzle,
     readings: [],
     handfuls_left: puzzle.kind.handfuls,
     guess: none,
     thread: puzzle.thread(),
-    luck,
   }
 }
 
@@ -49,7 +47,7 @@ pub fn Round.scatter(edit self, block: Block, fall: Fall) -> Bool {
   claim identical(@thread, old @thread) and @guess == old @guess
 
   if not @can_scatter() { return false }
-  needles = handful.scatter(block, fall, @readings, @luck)
+  needles = handful.scatter(block, fall, @readings, @puzzle.luck())
   landed = needles.map(needle => Reading { needle, crossings: @thread.crossings(needle) })
   @readings.extend(landed)
   @handfuls_left -= 1

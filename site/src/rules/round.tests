@@ -3,7 +3,7 @@ import ./helpers { block }
 const some_guess = Guess { ribbon: 12 * meter, grain: 40, knot: Point { x: 100, y: 100 } }
 
 test "a round runs out of handfuls" {
-  var round = Round(Puzzle { kind: :thimble, number: 3 }, 1)
+  var round = Round(Puzzle { kind: :thimble, number: 3 })
   expect List.filled_by(4, _ => round.scatter(block("A1", "F4"), :any_way))
     == [true, true, true, false]
   expect round.readings.size == 36
@@ -12,7 +12,7 @@ test "a round runs out of handfuls" {
 
 test "the thread stays covered until the ribbon is cut, and after that nothing changes" {
   chosen = Puzzle { kind: :skein, number: 3 }
-  var round = Round(chosen, 1)
+  var round = Round(chosen)
   expect round.uncovered() is none
   expect round.cut(some_guess)
   expect round.uncovered() == chosen.thread()

@@ -1,0 +1,41 @@
+// Steps that the page's tests share.
+import test_tabs { BrowserTab, TestColor, css, open_tab, wait }
+import ./drawing/layout { Place }
+import ./rules/helpers
+
+pub const canvas = css("canvas")
+
+pub fn open_game() -> BrowserTab {
+  tab = open_tab("/")
+  tab.resize(1280, 800)
+  tab.set_frame_rate(10)
+  wait(300ms)
+  tab
+}
+
+pub fn on_screen(tab: BrowserTab, place: Place) -> Place {
+  place * (tab.bounding_box(canvas).width / layout.width)
+}
+
+pub fn middle_of(name: Str) -> Place { layout.patch_area(helpers.patch(name)).middle() }
+
+pub fn point(tab: BrowserTab, place: Place) {
+  at = on_screen(tab, place)
+  tab.point_at(canvas, at.x, at.y)
+}
+
+pub fn drag(tab: BrowserTab, from: Place, to: Place) {
+  point(tab, from)
+  tab.pointer_down()
+  point(tab, to)
+  tab.pointer_up()
+}
+
+pub fn throw(tab: BrowserTab, from: Str, to: Str) { drag(tab, middle_of(from), middle_of(to)) }
+
+pub fn color(tab: BrowserTab, place: Place) -> TestColor {
+  at = on_screen(tab, place)
+  tab.color_at(canvas, at.x, at.y)
+}
+
+pub fn text_of(tab: BrowserTab, selector: Str) -> Text { tab.texts(css(selector)).join(" | ") }

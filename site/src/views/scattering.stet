@@ -1,0 +1,49 @@
+// The controls for throwing needles.
+import ../game
+import ../rules/cloth
+import ../rules/handful
+import ./direction { AngleSlider }
+
+pub view Scattering() {
+  <section class="step">
+    <header>
+      <h2>"Scatter needles"</h2>
+      <Pincushion/>
+    </header>
+    <p>
+      "Click a patch, or drag across several, to drop {handful.size} needles there. Each shows how many times the hidden thread crosses it."
+    </p>
+    <div class="falls">
+      <div class="segmented" role="group" aria-label="How the needles fall">
+        <button aria-pressed={not game.is_one_way} on.click={game.set_one_way(false)}>
+          "At random"
+        </button>
+        <button aria-pressed={game.is_one_way} on.click={game.set_one_way(true)}>"One way"</button>
+      </div>
+      if game.is_one_way {
+        <AngleSlider
+          label="Angle of the needles"
+          angle={game.needle_angle}
+          step={15}
+          on.turn={game.set_needle_angle(value)}
+        />
+      }
+    </div>
+    <footer>
+      <button disabled={not game.round.can_scatter()} on.click={game.scatter(cloth.whole)}>
+        "Scatter all over"
+      </button>
+    </footer>
+  </section>
+}
+
+view Pincushion() {
+  left = game.round.handfuls_left
+
+  <div class="pincushion">
+    <span aria-hidden="true">
+      for i in 0..game.round.puzzle.kind.handfuls { <i class.spent={i >= left}></i> }
+    </span>
+    <span id="handfuls">"{left.with_noun("handful", "handfuls")} left"</span>
+  </div>
+}
