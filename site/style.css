@@ -98,6 +98,26 @@ canvas {
 
 .direction { flex: none; width: 1.6rem; fill: var(--indigo); stroke: var(--indigo); stroke-width: 0.7; }
 
+/* The notebook, and the results. */
+
+.sheet dl { display: grid; gap: 0.65rem; margin: 0; }
+.sheet dl > div { display: grid; grid-template-columns: 3.9rem minmax(0, 1fr); align-items: baseline; }
+.sheet dt { color: var(--faded-ink); font-size: 0.7rem; font-weight: 600; letter-spacing: 0.08em; text-transform: uppercase; }
+.sheet dd { grid-column: 2; margin: 0; }
+
+.figure { font: 1.35rem/1.25 var(--font-heading); }
+.figure small { color: var(--faded-ink); font-size: 0.95rem; }
+.figure.unknown { color: var(--faded-ink); font-style: italic; }
+.figure .direction { display: inline; margin-left: 0.4rem; vertical-align: -0.35rem; }
+.note { color: var(--faded-ink); font-size: 0.8rem; line-height: 1.35; }
+.note.caution { color: #96330f; }
+
+.bars { display: flex; gap: 0.5rem; padding-top: 0.35rem; }
+.bars > div { display: grid; justify-items: center; width: 2rem; }
+.bars .well { display: flex; align-items: end; justify-content: center; width: 100%; height: 2.2rem; border-bottom: 1px solid var(--faded-ink); color: var(--faded-ink); }
+.bars i { width: 70%; border-radius: 2px 2px 0 0; background: #d99a2b; transition: height 0.3s; }
+.bars .direction { width: 1.35rem; margin-top: 2px; }
+
 @media (width < 56rem) {
   .sheet { margin: 0.25rem 0.5rem; }
   .page { padding-inline: 0; }

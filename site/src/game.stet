@@ -5,9 +5,11 @@ import ./rules/cloth { Block }
 import ./rules/handful { Fall }
 import ./rules/puzzle { Puzzle }
 import ./rules/round { Round }
+import ./rules/survey { Survey }
 import ./stopwatch
 
 pub var round = Round(Puzzle { kind: :skein, number: 1 })
+pub live survey = Survey.of(@round.readings)
 
 pub var is_one_way = false
 pub var needle_angle: Angle = 0

@@ -52,6 +52,13 @@ pub fn Brush.ring(self, middle: Place, radius: F64, color: Str, width: F64) {
   @stroke(color, width)
 }
 
+pub fn Brush.polygon(self, corners: [Place], color: Str) {
+  @pen.fill_style = color
+  @pen.begin_path()
+  for corner in corners { @pen.line_to(corner.x, corner.y) }
+  @pen.fill()
+}
+
 pub fn Brush.write(
   self,
   text: Str,

@@ -4,17 +4,27 @@ import ../rules/cloth { Block }
 import ../rules/estimate
 import ../rules/handful { Fall }
 import ../rules/needle { Reading }
+import ../rules/survey { Survey }
+import ./bench
 import ./brush { Brush }
 import ./layout
 import ./needles
 import ./quilt
 
 // All that the picture shows. `since_throw` is in seconds.
-pub data Scene { readings: List<Reading>, since_throw: F64, aim: Block?, fall: Fall }
+pub data Scene {
+  readings: List<Reading>,
+  survey: Survey,
+  since_throw: F64,
+  aim: Block?,
+  fall: Fall,
+}
 
 // `shown_width` is the canvas's width on the page, in CSS pixels.
 pub fn draw(canvas: HTMLCanvasElement, shown_width: F64, scene: Scene) {
   brush = fresh_brush(canvas, shown_width) else return
+  bench.draw_tape(brush)
+  bench.draw_estimate(brush, scene.survey)
   draw_cloth(brush, scene)
 }
 

@@ -6,6 +6,7 @@ import ../hand
 
 live shown = Scene {
   readings: game.round.readings,
+  survey: game.survey,
   since_throw: game.throwing.seconds,
   aim: if game.round.can_scatter() { hand.aim } else { none },
   fall: game.fall,

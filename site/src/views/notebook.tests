@@ -1,0 +1,72 @@
+import test_tabs { BrowserTab, css, wait }
+import ../drawing/layout { Place }
+import ../playing { color, open_game, text_of, throw }
+import ../rules/handful { Fall }
+import ../rules/helpers { block }
+import ../rules/needle { Reading }
+import ../rules/puzzle { Puzzle }
+import ../rules/round { Round }
+
+with test_tabs
+
+// The needles that the page's first thread gives for these throws.
+fn readings_of(throws: [(Str, Str, Fall)]) -> List<Reading> {
+  var round = Round(Puzzle { kind: :skein, number: 1 })
+  for (from, to, fall) in throws { _ = round.scatter(block(from, to), fall) }
+  round.readings
+}
+
+test "before any needle falls, everything is unknown" {
+  expect open_game().texts(css(".figure")) == ["Unknown", "Unknown", "Unknown"]
+}
+
+test "the length adds up each patch by its own area, and says what it leaves out" {
+  tab = open_game()
+  for name in ["A1", "C2", "C2"] { throw(tab, name, name) }
+
+  readings = readings_of([("A1", "A1", :any_way), ("C2", "C2", :any_way), ("C2", "C2", :any_way)])
+  sparse_rate = F64(readings[..12].sum(it => it.crossings)) / 12.0
+  crowded_rate = F64(readings[12..].sum(it => it.crossings)) / 24.0
+  meters = 1.5708 * (182.0 * sparse_rate + 100.0 * crowded_rate) / 6.0 / 100.0
+  margin = F64(Survey.of(readings).margin) / 10_000.0
+  expect crowded_rate > 4.0 * sparse_rate > 0.0
+  expect text_of(tab, "#length dd")
+    == "{meters.to_fixed(1)} m ± {margin.to_fixed(1)} m | Leaves out 22 unknown patches."
+
+  brightest = readings.map(it => it.crossings).max() else 0
+  expect text_of(tab, "#knot dd")
+    == "Perhaps in C2 | The brightest needle has {brightest} crossings."
+
+  // The pointer on the tape is at the same length.
+  wait(2s)
+  expect color(tab, Place { x: 62.0 + 29.0 * meters, y: 595.0 }).a == 255
+  expect color(tab, Place { x: 62.0 + 29.0 * (meters + 2.0), y: 595.0 }).a == 0
+}
+
+fn sweep(tab: BrowserTab, degrees: Int) {
+  tab.type("Angle of the needles", "{degrees}")
+  for _ in 0..2 { tab.click("Scatter all over") }
+}
+
+test "needles that point one way get a warning, and three directions give the grain" {
+  tab = open_game()
+  tab.click("One way")
+  sweep(tab, 30)
+  expect tab.texts(css("#length .note")) == [
+    "All 24 patches, each weighted by its area.",
+    "In 24 patches the needles mostly point one way, so combed thread could fool them.",
+  ]
+
+  sweep(tab, 90)
+  expect tab.count(css("#length .note")) == 1
+  expect text_of(tab, "#grain .figure") == "Unknown"
+
+  sweep(tab, 150)
+  throws = [30, 30, 90, 90, 150, 150].map(it => ("A1", "F4", Fall.one_way(it)))
+  survey = Survey.of(readings_of(throws))
+  expect text_of(tab, "#grain .figure") == "About {survey.grain else -1}°"
+  expect tab.texts(css(".well")) == ["?", "", "?", "", "?", ""]
+  rate = survey.sectors[3].rate else panic("no needles at 90°")
+  expect tab.name_of(css(".bars > :nth-child(4)"))
+    == "90°: {(100.0 * rate).round()}% of the usual crossings"
+}
