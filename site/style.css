@@ -78,7 +78,7 @@ canvas {
 }
 
 .sheet > section + section { border-top: 1.5px dashed var(--rule); }
-.sheet header { display: flex; align-items: center; justify-content: space-between; gap: 0.5rem; }
+.sheet header { display: flex; margin: 0; align-items: center; justify-content: space-between; gap: 0.5rem; }
 .sheet h2 { font: 600 1.3rem/1.2 var(--font-heading); }
 .sheet p { margin: 0; color: var(--faded-ink); font-size: 0.85rem; line-height: 1.4; }
 .sheet footer { display: flex; gap: 0.5rem; }
@@ -94,9 +94,15 @@ canvas {
 
 .slider { display: flex; flex: 1; align-items: center; gap: 0.4rem; min-width: 0; }
 .slider input { flex: 1; min-width: 0; }
-.slider output { min-width: 2.2em; text-align: right; font-variant-numeric: tabular-nums; }
+.slider output { min-width: 2.2em; text-align: right; white-space: nowrap; font-variant-numeric: tabular-nums; }
 
 .direction { flex: none; width: 1.6rem; fill: var(--indigo); stroke: var(--indigo); stroke-width: 0.7; }
+
+.sheet .guesses { gap: 0.2rem; --primary: var(--ribbon); }
+.sheet .guesses > div { align-items: center; min-height: 2rem; }
+.guesses output { min-width: 3.3em; }
+.guesses .direction { fill: var(--ribbon); stroke: var(--ribbon); }
+.guesses .missing { color: #96330f; }
 
 /* The notebook, and the results. */
 

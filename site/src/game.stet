@@ -2,14 +2,29 @@
 import ./drawing/needles
 import ./rules/angle { Angle }
 import ./rules/cloth { Block }
+import ./rules/draft { Draft }
+import ./rules/geometry { Point }
 import ./rules/handful { Fall }
 import ./rules/puzzle { Puzzle }
-import ./rules/round { Round }
+import ./rules/round { Ribbon, Round }
 import ./rules/survey { Survey }
 import ./stopwatch
 
 pub var round = Round(Puzzle { kind: :skein, number: 1 })
 pub live survey = Survey.of(@round.readings)
+
+pub type Stage = scattering | guessing | uncovered
+
+var wants_to_guess = false
+pub var draft = Draft {}
+
+pub live stage: Stage = if @round.guess is not none {
+  :uncovered
+} else if @wants_to_guess or not @round.can_scatter() {
+  :guessing
+} else {
+  :scattering
+}
 
 pub var is_one_way = false
 pub var needle_angle: Angle = 0
@@ -23,4 +38,16 @@ pub fn set_needle_angle(chosen: Angle) { @needle_angle = chosen }
 pub fn scatter(block: Block) {
   if not @round.scatter(block, @fall) { return }
   @throwing.start()
+}
+
+pub fn start_guessing() { @wants_to_guess = true }
+pub fn resume_scattering() { @wants_to_guess = false }
+
+pub fn pull_ribbon(length: Ribbon) { @draft.ribbon = length }
+pub fn set_grain(grain: Angle) { @draft.grain = grain }
+pub fn pin_knot(point: Point) { @draft.knot = point }
+
+pub fn cut() {
+  guess = @draft.finished() else return
+  _ = @round.cut(guess)
 }

@@ -1,4 +1,5 @@
 // Turns what a pointer does on the picture into moves of the game.
+import ./drawing/bench
 import ./drawing/layout { Place }
 import ./game
 import ./rules/cloth { Block, Patch }
@@ -6,38 +7,57 @@ import ./rules/cloth { Block, Patch }
 // The patches that the next handful would fall on.
 pub var aim: Block? = none
 
+type Gesture = aiming | pinning | pulling
+
 // Only the pointer that began a gesture can go on with it.
-var held_by: Int? = none
+data Hold { pointer: Int, gesture: Gesture }
+
+var hold: Hold? = none
 
 pub fn press(event: PointerEvent) {
-  if event.button != 0 or @held_by is not none { return }
+  if event.button != 0 or @hold is not none { return }
   place = place_of(event)
-  if not game.round.can_scatter() or not layout.quilt.has(place) { return }
-  @held_by = event.id
-  @aim = Block.of(patch_at(place))
+  gesture = gesture_at(place) else return
+  @hold = Hold { pointer: event.id, gesture }
+  @aim = if gesture == :aiming { Block.of(patch_at(place)) } else { none }
+  follow(gesture, place)
 }
 
 pub fn move(event: PointerEvent) {
   place = place_of(event)
-  if @held_by is none {
-    @aim = if layout.quilt.has(place) { Block.of(patch_at(place)) } else { none }
-  } else if @held_by == event.id and @aim is some(aim) {
-    @aim = Block { ..aim, end: patch_at(place) }
+  match @hold {
+    none => @aim = if gesture_at(place) == :aiming { Block.of(patch_at(place)) } else { none }
+    some(hold) => if hold.pointer == event.id { follow(hold.gesture, place) }
   }
 }
 
 pub fn release(event: PointerEvent) {
-  if @held_by != event.id { return }
-  if @aim is some(aim) { game.scatter(aim) }
+  if @hold?.pointer != event.id { return }
+  if game.stage == :scattering and @aim is some(aim) { game.scatter(aim) }
   let_go()
 }
 
 pub fn leave() {
-  if @held_by is none { @aim = none }
+  if @hold is none { @aim = none }
 }
 
 // Ends a gesture without throwing anything.
-pub fn let_go() { (@held_by, @aim) = (none, none) }
+pub fn let_go() { (@hold, @aim) = (none, none) }
+
+fn gesture_at(place: Place) -> Gesture? {
+  if game.stage == :uncovered { return none }
+  if bench.has(place) { return :pulling }
+  if not layout.quilt.has(place) { return none }
+  if game.stage == :scattering { :aiming } else { :pinning }
+}
+
+fn follow(gesture: Gesture, place: Place) {
+  match gesture {
+    :aiming => if @aim is some(aim) { @aim = Block { ..aim, end: patch_at(place) } }
+    :pinning => game.pin_knot(layout.point_at(place))
+    :pulling => game.pull_ribbon(bench.length_at(place.x))
+  }
+}
 
 // A button that's let go in another window is never reported.
 task let_go_on_blur {

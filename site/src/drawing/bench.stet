@@ -1,7 +1,7 @@
 // Draws the measuring bench under the cloth. It's at a much smaller scale than the cloth.
 import browser
 import ../rules/geometry { meter }
-import ../rules/round { tape_length }
+import ../rules/round { Ribbon, ribbon_step, tape_length }
 import ../rules/survey { Survey }
 import ../words
 import ./brush { Brush }
@@ -10,7 +10,7 @@ import ./layout { Area, Place }
 const zero_x = 62.0
 const meter_width = 29.0
 
-const tape = Area {
+pub const tape = Area {
   x: zero_x - 12.0,
   y: 604.0,
   width: meter_width * F64(tape_length / meter) + 27.0,
@@ -20,6 +20,24 @@ const tape = Area {
 // A length that's beyond the tape is drawn at its end.
 pub fn x_of(length: Int) -> F64 {
   zero_x + meter_width * F64(length.clamp(0, tape_length)) / F64(meter)
+}
+
+// The length at a place along the tape, to the nearest step of the ribbon.
+pub fn length_at(x: F64) -> Ribbon {
+  steps = ((x - zero_x) / meter_width * F64(meter / ribbon_step)).round()
+  steps.to_int_clamped(0, tape_length / ribbon_step) * ribbon_step
+}
+
+pub fn has(place: Place) -> Bool { place.y > layout.quilt.bottom() + 10.0 }
+
+// Writes just after the end of a length, or just before it if there's no room.
+pub fn write_at_end(brush: Brush, text: Str, length: Int, y: F64, color: Str) {
+  x = x_of(length)
+  if x < layout.width - 125.0 * brush.text_scale {
+    brush.write(text, Place { x: x + 19.0, y }, 15.0, color, align: :left)
+  } else {
+    brush.write(text, Place { x: x - 19.0, y }, 15.0, color, align: :right)
+  }
 }
 
 pub fn draw_tape(brush: Brush) {

@@ -1,6 +1,7 @@
 // Puts the whole picture together.
 import browser
 import ../rules/cloth { Block }
+import ../rules/draft { Draft }
 import ../rules/estimate
 import ../rules/handful { Fall }
 import ../rules/needle { Reading }
@@ -8,8 +9,10 @@ import ../rules/survey { Survey }
 import ./bench
 import ./brush { Brush }
 import ./layout
+import ./marks
 import ./needles
 import ./quilt
+import ./ribbon
 
 // All that the picture shows. `since_throw` is in seconds.
 pub data Scene {
@@ -18,6 +21,8 @@ pub data Scene {
   since_throw: F64,
   aim: Block?,
   fall: Fall,
+  draft: Draft,
+  is_guessing: Bool,
 }
 
 // `shown_width` is the canvas's width on the page, in CSS pixels.
@@ -25,7 +30,9 @@ pub fn draw(canvas: HTMLCanvasElement, shown_width: F64, scene: Scene) {
   brush = fresh_brush(canvas, shown_width) else return
   bench.draw_tape(brush)
   bench.draw_estimate(brush, scene.survey)
+  ribbon.draw_uncut(brush, scene.draft.ribbon, scene.is_guessing)
   draw_cloth(brush, scene)
+  if scene.draft.knot is some(knot) { marks.draw_pin(brush, knot) }
 }
 
 fn draw_cloth(brush: Brush, scene: Scene) {
@@ -42,6 +49,7 @@ fn draw_cloth(brush: Brush, scene: Scene) {
 
   quilt.draw_seams(brush)
   if scene.aim is some(block) { quilt.draw_aim(brush, block, scene.fall) }
+  if scene.is_guessing { marks.draw_chalk(brush, scene.draft.grain) }
   needles.draw_glowing(brush, scene.readings, scene.since_throw)
 }
 

@@ -8,6 +8,7 @@ import ./puzzle { Puzzle }
 import ./thread { Thread }
 
 pub const tape_length = 25 * meter
+pub const ribbon_step = meter / 10
 pub type Ribbon = Int where 0 <= it <= tape_length
 
 pub data Guess { ribbon: Ribbon, grain: Angle, knot: Point }

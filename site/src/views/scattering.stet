@@ -30,8 +30,9 @@ pub view Scattering() {
       }
     </div>
     <footer>
-      <button disabled={not game.round.can_scatter()} on.click={game.scatter(cloth.whole)}>
-        "Scatter all over"
+      <button on.click={game.scatter(cloth.whole)}>"Scatter all over"</button>
+      <button class.primary={game.survey.unknown.is_empty()} on.click={game.start_guessing()}>
+        "Make your guess"
       </button>
     </footer>
   </section>

@@ -8,8 +8,10 @@ live shown = Scene {
   readings: game.round.readings,
   survey: game.survey,
   since_throw: game.throwing.seconds,
-  aim: if game.round.can_scatter() { hand.aim } else { none },
+  aim: if game.stage == :scattering { hand.aim } else { none },
   fall: game.fall,
+  draft: game.draft,
+  is_guessing: game.stage == :guessing,
 }
 
 pub view Worktable() {
