@@ -37,7 +37,7 @@ body {
 }
 
 h1 {
-  margin-right: auto;
+  margin: 0 auto 0 0;
   font-size: 1.6rem;
   font-weight: 500;
 }
@@ -79,7 +79,7 @@ canvas {
 
 .sheet > section + section { border-top: 1.5px dashed var(--rule); }
 .sheet header { display: flex; margin: 0; align-items: center; justify-content: space-between; gap: 0.5rem; }
-.sheet h2 { font: 600 1.3rem/1.2 var(--font-heading); }
+.sheet h2 { margin: 0; font: 600 1.3rem/1.2 var(--font-heading); }
 .sheet p { margin: 0; color: var(--faded-ink); font-size: 0.85rem; line-height: 1.4; }
 .sheet footer { display: flex; gap: 0.5rem; }
 .sheet footer > * { flex: 1 1 auto; }
@@ -98,7 +98,7 @@ canvas {
 
 .direction { flex: none; width: 1.6rem; fill: var(--indigo); stroke: var(--indigo); stroke-width: 0.7; }
 
-.sheet .guesses { gap: 0.2rem; --primary: var(--ribbon); }
+.sheet .guesses { gap: 0.2rem; --primary: var(--ribbon); --primary-text: var(--ribbon); accent-color: var(--ribbon); }
 .sheet .guesses > div { align-items: center; min-height: 2rem; }
 .guesses output { min-width: 3.3em; }
 .guesses .direction { fill: var(--ribbon); stroke: var(--ribbon); }
@@ -117,6 +117,11 @@ canvas {
 .figure .direction { display: inline; margin-left: 0.4rem; vertical-align: -0.35rem; }
 .note { color: var(--faded-ink); font-size: 0.8rem; line-height: 1.35; }
 .note.caution { color: #96330f; }
+
+.results .figure { display: flex; align-items: baseline; justify-content: space-between; }
+#score { flex: none; color: var(--thread); font: 2.3rem/1 var(--font-heading); }
+#score small { color: var(--faded-ink); font-size: 0.95rem; }
+.lessons { display: grid; gap: 0.4rem; margin: 0; padding-left: 1.1rem; font-size: 0.85rem; line-height: 1.4; }
 
 .bars { display: flex; gap: 0.5rem; padding-top: 0.35rem; }
 .bars > div { display: grid; justify-items: center; width: 2rem; }

@@ -33,6 +33,18 @@ pub fn drag(tab: BrowserTab, from: Place, to: Place) {
 
 pub fn throw(tab: BrowserTab, from: Str, to: Str) { drag(tab, middle_of(from), middle_of(to)) }
 
+// Pins the middle of a patch, sets the sliders and cuts. The ribbon is in tenths of a meter.
+pub fn guess(tab: BrowserTab, ribbon: Int, grain: Int, knot: Str) {
+  if tab.count(css("button", text: "Make your guess")) > 0 {
+    tab.click(css("button", text: "Make your guess"))
+  }
+
+  throw(tab, knot, knot)
+  tab.type("Length of the ribbon", "{ribbon * 1000}")
+  tab.type("Angle of the grain", "{grain}")
+  tab.click("Cut the ribbon")
+}
+
 pub fn color(tab: BrowserTab, place: Place) -> TestColor {
   at = on_screen(tab, place)
   tab.color_at(canvas, at.x, at.y)

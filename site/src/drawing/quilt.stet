@@ -25,14 +25,18 @@ pub fn draw_border(brush: Brush) {
     5.0,
     () => brush.outline(layout.quilt.grown(-5.0), "#c8553d", 1.4, radius: 6.0),
   )
+}
+
+// Letters along the top, and numbers down the side.
+pub fn draw_names(brush: Brush, color: Str) {
   for patch in cloth.patches {
     (name, middle) = (patch.name(), layout.patch_area(patch).middle())
     if patch.row == 0 {
-      brush.write(name[..1], Place { ..middle, y: layout.patchwork.y - 13.0 }, 13.0, "#9fb0d0")
+      brush.write(name[..1], Place { ..middle, y: layout.patchwork.y - 13.0 }, 13.0, color)
     }
 
     if patch.column == 0 {
-      brush.write(name[1..], Place { ..middle, x: layout.patchwork.x - 14.0 }, 13.0, "#9fb0d0")
+      brush.write(name[1..], Place { ..middle, x: layout.patchwork.x - 14.0 }, 13.0, color)
     }
   }
 }
@@ -86,6 +90,20 @@ pub fn draw_aim(brush: Brush, block: Block, fall: Fall) {
       brush.stroke("rgb(255 226 150 / 0.6)", 1.5)
     }
   }
+}
+
+// The cloth as it's rolled up from the left, with the middle of the roll at `x`.
+pub fn draw_roll(brush: Brush, x: F64, radius: F64) {
+  roll = Area { ..layout.quilt, x: x - radius, width: 2.0 * radius }
+  brush.fill(Area { ..roll, x: roll.x - 9.0, y: roll.y + 3.0 }, "rgb(0 0 0 / 0.2)", radius: 8.0)
+  shading = brush.pen.create_linear_gradient(roll.x, 0, roll.right(), 0)
+  shading.add_color_stop(0, "#121d36")
+  shading.add_color_stop(0.55, "#4a6ea5")
+  shading.add_color_stop(1, "#1a2947")
+  brush.pen.fill_style = shading
+  brush.pen.begin_path()
+  brush.pen.round_rect(roll.x, roll.y - 3.0, roll.width, roll.height + 6.0, 7)
+  brush.pen.fill()
 }
 
 pub fn draw_seams(brush: Brush) {

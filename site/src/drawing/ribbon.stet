@@ -40,6 +40,33 @@ pub fn draw_uncut(brush: Brush, length: Ribbon, is_inviting: Bool) {
   }
 }
 
+// The scissors close as `snipped` goes from 0 to 1, and the reel takes back what's left.
+pub fn draw_cut(brush: Brush, length: Ribbon, snipped: F64) {
+  cut_x = bench.x_of(0)
+  draw_satin(brush, reel.x, cut_x - 26.0 * max(snipped - 0.5, 0.0))
+  draw_satin(brush, cut_x, bench.x_of(length))
+  draw_reel(brush, length)
+  draw_label(brush, length)
+  opening = 24.0 * max(1.0 - 2.0 * snipped, 0.0) + 3.0
+  brush.faded(
+    5.0 * (1.0 - snipped),
+    () => draw_scissors(brush, Place { x: cut_x, y: reel.y + 22.0 }, opening),
+  )
+}
+
+fn draw_scissors(brush: Brush, pivot: Place, opening: F64) {
+  for side in [-1.0, 1.0] {
+    (along, across) = (layout.heading(90.0 + side * opening), layout.heading(side * opening))
+    brush.polygon(
+      [pivot + along * 52.0, pivot + across * 4.0, pivot - along * 14.0, pivot - across * 4.0],
+      "#dfe4ea",
+    )
+    brush.ring(pivot - along * 21.0 + across * (side * 6.0), 7.5, "#e3b552", 3.0)
+  }
+
+  brush.disc(pivot, 2.0, "#5b6470")
+}
+
 fn draw_label(brush: Brush, length: Ribbon) {
   bench.write_at_end(brush, "ribbon {words.meters(length)}", length, reel.y, "#c9f7ef")
 }

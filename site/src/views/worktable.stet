@@ -8,6 +8,7 @@ live shown = Scene {
   readings: game.round.readings,
   survey: game.survey,
   since_throw: game.throwing.seconds,
+  since_cut: game.ending.seconds,
   aim: if game.stage == :scattering { hand.aim } else { none },
   fall: game.fall,
   draft: game.draft,
@@ -25,7 +26,7 @@ pub view Worktable() {
     restart on @shown, @shown_width
 
     await next_draw()
-    scene.draw(document.element("canvas#cloth"), @shown_width, @shown)
+    scene.draw(document.element("canvas#cloth"), @shown_width, @shown, game.outcome)
   }
 
   <canvas

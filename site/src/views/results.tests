@@ -1,0 +1,92 @@
+import test_tabs { BrowserTab, TestColor, css, wait }
+import ../drawing/layout { Place }
+import ../playing { color, guess, open_game, text_of, throw }
+import ../rules/helpers { block }
+import ../rules/puzzle { Puzzle }
+import ../rules/round { Round }
+
+with test_tabs
+
+// This thread is 15.74 m long, its grain is 47°, and its knot is 28 cm across and 23 cm down.
+const first = Puzzle { kind: :skein, number: 1 }
+
+test "the result compares each guess with the thread" {
+  tab = open_game()
+  guess(tab, 140, 170, "C3")
+  tab.click("Skip to the result")
+  expect text_of(tab, "#length :is(span, small, .note)")
+    == "15.74 m | 32 of 50 | Your ribbon of 14.0 m was 11% too short."
+  expect text_of(tab, "#grain :is(span, small, .note)")
+    == "47° | 0 of 25 | Your chalk at 170° was 57° off."
+  expect text_of(tab, "#knot :is(span, small, .note)")
+    == "In C3 | 15 of 25 | Your pin was 6 cm off."
+  expect text_of(tab, ".results h2, #score") == "An apprentice's guess | 47 of 100"
+  expect text_of(tab, ".lessons li") == "You guessed without dropping a single needle."
+}
+
+test "looking back shows what a sample of one crowded patch missed" {
+  tab = open_game()
+  throw(tab, "C2", "C2")
+  guess(tab, 200, 47, "C3")
+  tab.click("Skip to the result")
+
+  var round = Round(first)
+  _ = round.scatter(block("C2", "C2"), :any_way)
+  meters_for_each_cm2 = 1.5708 * F64(round.readings.sum(it => it.crossings)) / 12.0 / 6.0 / 100.0
+  elsewhere = first.thread().pieces.count(it => cloth.patch_at(it.from).name() != "C2")
+  expect tab.texts(css(".lessons li")) == [
+    "Weighted by area, your 12 needles said {(meters_for_each_cm2 * 100.0).to_fixed(1)} m. A plain average of them would have said {(meters_for_each_cm2 * 72.0 * 48.0).to_fixed(1)} m.",
+    "The 23 patches that you left unknown hid {(F64(elsewhere) * 0.003).to_fixed(1)} m of thread.",
+  ]
+  expect text_of(tab, "#length .note") == "Your ribbon of 20.0 m was 27% too long."
+}
+
+fn is_red(seen: TestColor) -> Bool {
+  seen.a > 200 and seen.r > seen.b + 50 and seen.r > seen.g + 30
+}
+
+fn is_laid_out_at(tab: BrowserTab, meters: F64) -> Bool {
+  is_red(color(tab, Place { x: 62.0 + 29.0 * meters, y: 684.0 }))
+}
+
+test "the thread shows only after the cut, and then unwinds to its length beside the ribbon" {
+  tab = open_game()
+  pieces = first.thread().pieces
+  samples = [100, 900, 2500, 4000, 5000].map(i => layout.place_of(pieces[i].from))
+  expect not samples.any(place => is_red(color(tab, place)))
+
+  guess(tab, 100, 90, "F1")
+  wait(3s)
+  expect samples.all(place => is_red(color(tab, place)))
+  expect not is_laid_out_at(tab, 1.0) and tab.count(css("#score")) == 0
+  wait(3300ms)
+  expect is_laid_out_at(tab, 5.0) and not is_laid_out_at(tab, 12.0)
+  wait(4s)
+  expect is_laid_out_at(tab, 15.6) and not is_laid_out_at(tab, 15.9)
+  expect color(tab, Place { x: 62.0 + 29.0 * 9.9, y: 654.0 }).a == 255
+  expect color(tab, Place { x: 62.0 + 29.0 * 10.1, y: 654.0 }).a == 0
+  expect tab.count(css("#score")) == 1
+}
+
+test "after the cut, the picture takes no more guesses, and another thread starts afresh" {
+  tab = open_game()
+  throw(tab, "A1", "B2")
+  guess(tab, 140, 170, "C3")
+  throw(tab, "F4", "F4")
+  playing.drag(tab, Place { x: 300.0, y: 654.0 }, Place { x: 500.0, y: 654.0 })
+  tab.click("Skip to the result")
+  expect text_of(tab, "#score") == "47 of 100"
+
+  tab.click("Another thread")
+  expect text_of(tab, "#handfuls") == "12 handfuls left"
+  expect tab.texts(css(".figure")) == ["Unknown", "Unknown", "Unknown"]
+  tab.click("Make your guess")
+  expect text_of(tab, "#ribbon, #pin") == "0.0 m | Click the cloth to pin it."
+}
+
+test "with reduced motion, the result comes at once" {
+  tab = open_game()
+  tab.set_reduced_motion(true)
+  guess(tab, 140, 170, "C3")
+  expect text_of(tab, "#score") == "47 of 100"
+}
