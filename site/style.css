@@ -59,9 +59,16 @@ canvas {
 
 /* The sheet of paper beside the picture. */
 
-.sheet {
+.sheet, .paper {
   --secondary: #e8dcc2;
   --muted: #e8dcc2;
+  --accent: #ede2ca;
+  --border: var(--rule);
+  --background: var(--paper);
+  --card: var(--paper);
+}
+
+.sheet {
   margin-top: 0.6rem;
   border-radius: 0.5rem;
   background: var(--paper);
@@ -83,6 +90,11 @@ canvas {
 .sheet p { margin: 0; color: var(--faded-ink); font-size: 0.85rem; line-height: 1.4; }
 .sheet footer { display: flex; gap: 0.5rem; }
 .sheet footer > * { flex: 1 1 auto; }
+
+.sheet > .label { gap: 0.2rem; padding-block: 0.65rem; border-radius: 0.5rem 0.5rem 0 0; background: var(--indigo); color: #fff8ea; }
+.sheet > .label + section { border-top: none; }
+.sheet .label h2 { font-size: 1.1rem; font-style: italic; font-weight: 500; }
+.sheet .label :is(p, span) { color: #d3ddf0; font-size: 0.8rem; }
 
 .pincushion { display: grid; justify-items: end; font-size: 0.78rem; color: var(--faded-ink); }
 .pincushion > :first-child { display: flex; gap: 3px; }
@@ -128,6 +140,18 @@ canvas {
 .bars .well { display: flex; align-items: end; justify-content: center; width: 100%; height: 2.2rem; border-bottom: 1px solid var(--faded-ink); color: var(--faded-ink); }
 .bars i { width: 70%; border-radius: 2px 2px 0 0; background: #d99a2b; transition: height 0.3s; }
 .bars .direction { width: 1.35rem; margin-top: 2px; }
+
+/* The dialogs. */
+
+dialog.paper { width: min(44rem, 100vw - 1rem); max-width: none; background: var(--paper); color: var(--ink); }
+.paper h2 { margin: 0; font: 600 1.5rem/1.2 var(--font-heading); }
+
+.threads { display: grid; grid-template-columns: repeat(auto-fit, minmax(16rem, 1fr)); gap: 0.6rem; }
+.threads button { display: grid; grid-template-columns: 1fr auto; align-content: start; align-items: baseline; gap: 0.25rem; padding: 0.75rem 0.9rem; border: 1.5px dashed #c3b28e; border-radius: 0.5rem; text-align: left; white-space: normal; }
+.threads button:hover { border-color: var(--thread); background: #fdf8ec; }
+.threads strong { font: 600 1.1rem var(--font-heading); }
+.threads .best { color: var(--ribbon); font-size: 0.8rem; }
+.threads .note { grid-column: 1 / -1; }
 
 @media (width < 56rem) {
   .sheet { margin: 0.25rem 0.5rem; }

@@ -1,7 +1,9 @@
+import widgets/toasts { ToastList }
 import widgets/tooltips { Tooltips }
 import ./game
 import ./hand
 import ./views/guessing { Guessing }
+import ./views/masthead { Masthead }
 import ./views/notebook { Notebook }
 import ./views/results { Results, Unwinding }
 import ./views/scattering { Scattering }
@@ -9,18 +11,25 @@ import ./views/worktable { Worktable }
 
 view Page() {
   <div class="page dark" on.keydown.escape={hand.let_go()}>
-    <header class="masthead"><h1>"Needles on a Hidden Thread"</h1></header>
+    <Masthead/>
     <main>
       <div class="worktable"><Worktable/></div>
       <div class="sheet light" tabindex="-1"><Sheet/></div>
     </main>
     <Tooltips/>
+    <ToastList/>
   </div>
 }
 
 view Sheet() {
+  current = game.round.puzzle
+
+  <section class="label">
+    <header><h2>{current.kind.title}</h2><span>"No. {current.number}"</span></header>
+    if game.stage != :uncovered { <p>{current.kind.hint}</p> }
+  </section>
   if not game.ending.is_running and game.outcome is some(ending) {
-    <Results ending={ending} survey={game.survey}/>
+    <Results ending={ending} survey={game.survey} played={current}/>
   } else {
     match game.stage {
       :scattering => <Scattering/>

@@ -1,18 +1,20 @@
 // The round that's being played, and all that the player can do to it.
+import ./best
 import ./drawing/needles
 import ./drawing/timeline
+import ./link
 import ./rules/angle { Angle }
 import ./rules/cloth { Block }
 import ./rules/draft { Draft }
 import ./rules/geometry { Point }
 import ./rules/handful { Fall }
 import ./rules/outcome { Outcome }
-import ./rules/puzzle { Puzzle }
+import ./rules/puzzle { Kind, Puzzle }
 import ./rules/round { Ribbon, Round }
 import ./rules/survey { Survey }
 import ./stopwatch
 
-pub var round = Round(Puzzle { kind: :skein, number: 1 })
+pub var round = Round(link.linked_puzzle() else fresh_puzzle(:skein))
 pub live survey = Survey.of(@round.readings)
 pub live outcome = Outcome.of(@round)
 
@@ -28,6 +30,8 @@ pub live stage: Stage = if @round.guess is not none {
 } else {
   :scattering
 }
+
+pub live is_under_way = @round.guess is none and not @round.readings.is_empty()
 
 pub var is_one_way = false
 pub var needle_angle: Angle = 0
@@ -53,13 +57,20 @@ pub fn pin_knot(point: Point) { @draft.knot = point }
 
 pub fn cut() {
   guess = @draft.finished() else return
-  if @round.cut(guess) { @ending.start() }
+  if not @round.cut(guess) { return }
+  @ending.start()
+  if @outcome is some(outcome) { best.record(@round.puzzle.kind, outcome.score()) }
 }
 
 pub fn skip_ending() { @ending.finish() }
 
-pub fn play_again() {
-  @round = Round(Puzzle { kind: :skein, number: 1 + Random.below(puzzle.highest_number) })
+fn fresh_puzzle(kind: Kind) -> Puzzle {
+  Puzzle { kind, number: 1 + Random.below(puzzle.highest_number) }
+}
+
+pub fn start(kind: Kind) {
+  link.forget()
+  @round = Round(fresh_puzzle(kind))
   (@draft, @wants_to_guess) = (Draft {}, false)
   @throwing.finish()
   @ending.finish()

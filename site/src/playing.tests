@@ -6,7 +6,7 @@ import ./rules/helpers
 pub const canvas = css("canvas")
 
 pub fn open_game() -> BrowserTab {
-  tab = open_tab("/")
+  tab = open_tab("/?kind=skein&thread=1")
   tab.resize(1280, 800)
   tab.set_frame_rate(10)
   wait(300ms)

@@ -1,7 +1,10 @@
 // How the guess compares with the thread.
+import icons { Icon }
 import ../game
+import ../link
 import ../rules/cloth
 import ../rules/outcome { Outcome }
+import ../rules/puzzle { Puzzle }
 import ../rules/score { Part }
 import ../rules/survey { Survey }
 import ../words
@@ -14,7 +17,7 @@ pub view Unwinding() {
   </section>
 }
 
-pub view Results(ending: Outcome, survey: Survey) {
+pub view Results(ending: Outcome, survey: Survey, played: Puzzle) {
   (truth, guess) = (ending.truth, ending.guess)
 
   <section class="results">
@@ -50,8 +53,14 @@ pub view Results(ending: Outcome, survey: Survey) {
       for lesson in lessons(ending, survey) { <li>{lesson}</li> }
     </ul>
     <footer>
-      <button class="primary" on.click={game.play_again()}>"Another thread"</button>
+      <button on.click={game.start(played.kind)}>"Another like this"</button>
+      <button class="primary" on.click={game.start(played.kind.next())}>
+        "Next: {played.kind.next().title}"
+      </button>
     </footer>
+    <button class="ghost" on.click={link.share(played)}>
+      <Icon name={icons.link}/>"Copy a link to this thread"
+    </button>
   </section>
 }
 

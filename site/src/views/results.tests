@@ -77,7 +77,7 @@ test "after the cut, the picture takes no more guesses, and another thread start
   tab.click("Skip to the result")
   expect text_of(tab, "#score") == "47 of 100"
 
-  tab.click("Another thread")
+  tab.click("Another like this")
   expect text_of(tab, "#handfuls") == "12 handfuls left"
   expect tab.texts(css(".figure")) == ["Unknown", "Unknown", "Unknown"]
   tab.click("Make your guess")

@@ -1,0 +1,64 @@
+import test_tabs { BrowserTab, css, open_tab }
+import ../playing { guess, open_game, text_of, throw }
+
+with test_tabs
+
+fn best_scores(tab: BrowserTab) -> List<Text> {
+  tab.click("Threads")
+  scores = tab.texts(css(".best"))
+  tab.click("Close")
+  scores
+}
+
+test "the best score is kept through a reload, and a worse one doesn't replace it" {
+  tab = open_game()
+  guess(tab, 140, 170, "C3")
+  tab.reload()
+  guess(tab, 10, 170, "F1")
+  expect best_scores(tab) == ["Best 47"] + List<Text>.filled(5, "Not tried")
+  tab.reload()
+  guess(tab, 157, 170, "C3")
+  expect best_scores(tab)[0] == "Best 65"
+}
+
+test "choosing a thread mid-round warns first, and then starts afresh" {
+  tab = open_game()
+  throw(tab, "A1", "A1")
+  tab.click("Threads")
+  expect tab.has_text(css("dialog"), "sweeps away the needles")
+  tab.click(css(".threads strong", text: "A thimbleful"))
+  expect text_of(tab, ".label h2, #handfuls") == "A thimbleful | 3 handfuls left"
+  expect tab.count(css("dialog")) == 0 and not tab.address().contains("thread=")
+}
+
+test "a new thread can be started while the last is still unwinding" {
+  tab = open_game()
+  guess(tab, 140, 170, "C3")
+  tab.click("Threads")
+  tab.click(css(".threads strong", text: "Three knots"))
+  expect text_of(tab, ".step h2, #handfuls") == "Scatter needles | 10 handfuls left"
+}
+
+test "Next goes on to the next kind, and a copied link leads to the same thread" {
+  tab = open_game()
+  guess(tab, 140, 170, "C3")
+  tab.click("Skip to the result")
+  tab.click("Next: Combed")
+  label = text_of(tab, ".label header > *")
+  guess(tab, 140, 170, "C3")
+  tab.click("Skip to the result")
+  length = text_of(tab, "#length span")
+  tab.click("Copy a link to this thread")
+
+  (_, query) = (tab.copied() else "").cut('?')
+  friend = open_tab("/?{query else ""}", browser: "friend")
+  expect label.starts_with("Combed | No. ") and text_of(friend, ".label header > *") == label
+  guess(friend, 100, 0, "A1")
+  friend.click("Skip to the result")
+  expect text_of(friend, "#length span") == length
+}
+
+test "a broken link opens an ordinary first thread" {
+  tab = open_tab(each("/?kind=combed&thread=0", "/?kind=wool&thread=5", "/?kind=combed&thread=x"))
+  expect text_of(tab, ".label h2") == "Loose skein"
+}
