@@ -66,6 +66,7 @@ canvas {
   --border: var(--rule);
   --background: var(--paper);
   --card: var(--paper);
+  --popover: var(--paper);
 }
 
 .sheet {
@@ -144,7 +145,13 @@ canvas {
 /* The dialogs. */
 
 dialog.paper { width: min(44rem, 100vw - 1rem); max-width: none; background: var(--paper); color: var(--ink); }
+.paper > p { margin: 0.4rem 0 0.8rem; }
 .paper h2 { margin: 0; font: 600 1.5rem/1.2 var(--font-heading); }
+
+.paper footer { align-items: center; }
+.ledger { max-height: 58dvh; }
+.ledger td { padding-block: 0.3rem; white-space: nowrap; }
+#total { flex: 1; }
 
 .threads { display: grid; grid-template-columns: repeat(auto-fit, minmax(16rem, 1fr)); gap: 0.6rem; }
 .threads button { display: grid; grid-template-columns: 1fr auto; align-content: start; align-items: baseline; gap: 0.25rem; padding: 0.75rem 0.9rem; border: 1.5px dashed #c3b28e; border-radius: 0.5rem; text-align: left; white-space: normal; }

@@ -1,8 +1,10 @@
 // The page's title, and the buttons that open its dialogs.
 import icons { Icon }
+import ../game
+import ./ledger { Ledger }
 import ./threads { Threads }
 
-type Opened = nothing | threads
+type Opened = nothing | threads | ledger
 
 pub view Masthead() {
   var opened = Opened.nothing
@@ -12,9 +14,13 @@ pub view Masthead() {
     <button class="ghost" aria-label="Threads" on.click={@opened = :threads}>
       <Icon name={icons.spool}/><span class="wide-only">"Threads"</span>
     </button>
+    <button class="ghost" aria-label="Ledger" on.click={@opened = :ledger}>
+      <Icon name={icons.table}/><span class="wide-only">"Ledger"</span>
+    </button>
   </header>
   match @opened {
     :nothing => {}
+    :ledger => <Ledger readings={game.round.readings} ending={game.outcome} on.close={@opened = :nothing}/>
     :threads => <Threads on.close={@opened = :nothing}/>
   }
 }
