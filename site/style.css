@@ -57,6 +57,13 @@ canvas {
   user-select: none;
 }
 
+canvas.playable { cursor: crosshair; }
+canvas:focus-visible { outline: 2px solid #ffe296; outline-offset: -2px; border-radius: 0.5rem; }
+
+.worktable { position: relative; }
+.keys { display: none; position: absolute; inset: auto 0 0.4rem; margin: 0; color: #ffe296; font-size: 0.85rem; text-align: center; pointer-events: none; }
+canvas.playable:focus-visible ~ .keys { display: block; }
+
 /* The sheet of paper beside the picture. */
 
 .sheet, .paper {

@@ -37,6 +37,8 @@ pub fn release(event: PointerEvent) {
   let_go()
 }
 
+pub fn aim_at(block: Block) { @aim = block }
+
 pub fn leave() {
   if @hold is none { @aim = none }
 }

@@ -56,11 +56,17 @@ pub view Guessing() {
       if game.round.can_scatter() {
         <button on.click={game.resume_scattering()}>"Scatter more"</button>
       }
-      <button class="primary" disabled={draft.finished() is none} on.click={game.cut()}>
+      <button class="primary" disabled={draft.finished() is none} on.click={cut(event)}>
         <Icon name={icons.scissors}/>"Cut the ribbon"
       </button>
     </footer>
   </section>
+}
+
+// This button appears about where another one was. So the second click of a double click doesn't
+// cut.
+fn cut(event: PointerEvent) {
+  if event.click_count <= 1 { game.cut() }
 }
 
 table advice(has_ribbon: Bool, has_pin: Bool) -> Str {

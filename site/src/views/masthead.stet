@@ -20,7 +20,11 @@ pub view Masthead() {
   </header>
   match @opened {
     :nothing => {}
-    :ledger => <Ledger readings={game.round.readings} ending={game.outcome} on.close={@opened = :nothing}/>
+    :ledger => <Ledger
+      readings={game.round.readings}
+      ending={game.outcome}
+      on.close={@opened = :nothing}
+    />
     :threads => <Threads on.close={@opened = :nothing}/>
   }
 }

@@ -3,6 +3,9 @@ import browser
 import ../drawing/scene { Scene }
 import ../game
 import ../hand
+import ../keys
+import ../rules/cloth
+import ../rules/handful
 
 live shown = Scene {
   readings: game.round.readings,
@@ -13,6 +16,31 @@ live shown = Scene {
   fall: game.fall,
   draft: game.draft,
   is_guessing: game.stage == :guessing,
+}
+
+table key_help(stage: game.Stage) -> Str {
+  :scattering => "Arrow keys aim, Shift and an arrow widens the aim, and Enter scatters."
+  :guessing   => "Arrow keys move the pin, and with Shift it moves further."
+  :uncovered  => "The thread is uncovered."
+}
+
+// What has just changed in the picture, for someone who can't see it.
+live news = match game.stage {
+  :scattering =>
+    "{last_handful()} {if hand.aim is some(block) { "Aiming at {block.name()}." } else { "" }}"
+  :guessing => if game.draft.knot is some(knot) {
+    "The pin is in {cloth.patch_at(knot).name()}."
+  } else {
+    last_handful()
+  }
+  :uncovered => ""
+}
+
+fn last_handful() -> Text {
+  readings = game.round.readings
+  if readings.is_empty() { return "" }
+  counts = readings[readings.size - handful.size..].map(reading => "{reading.crossings}")
+  "The last handful counted {counts.join(", ")}."
 }
 
 pub view Worktable() {
@@ -31,8 +59,12 @@ pub view Worktable() {
 
   <canvas
     id="cloth"
-    role="img"
+    role="application"
+    tabindex="0"
     aria-label="The cloth"
+    aria-describedby="keys"
+    class.playable={game.stage != :uncovered}
+    on.keydown={keys.press(event)}
     on.mount={watch_size(element)}
     on.pointerdown={hand.press(event)}
     on.pointermove={hand.move(event)}
@@ -40,4 +72,6 @@ pub view Worktable() {
     on.pointercancel={hand.let_go()}
     on.pointerleave={hand.leave()}
   ></canvas>
+  <p id="keys" class="keys">{key_help(game.stage)}</p>
+  <p id="news" class="sr-only" role="status">{@news}</p>
 }
