@@ -64,6 +64,30 @@ canvas:focus-visible { outline: 2px solid #ffe296; outline-offset: -2px; border-
 .keys { display: none; position: absolute; inset: auto 0 0.4rem; margin: 0; color: #ffe296; font-size: 0.85rem; text-align: center; pointer-events: none; }
 canvas.playable:focus-visible ~ .keys { display: block; }
 
+.invitation {
+  position: absolute;
+  top: 39%;
+  left: 50%;
+  width: max-content;
+  max-width: 80%;
+  margin: 0;
+  padding: 1rem 1.6rem;
+  translate: -50% -50%;
+  rotate: -1.5deg;
+  border-radius: 4px;
+  outline: 1.5px dashed var(--thread);
+  outline-offset: -7px;
+  background: var(--paper);
+  color: var(--faded-ink);
+  box-shadow: 0 5px 18px rgb(0 0 0 / 0.45);
+  text-align: center;
+  pointer-events: none;
+  transition: opacity 0.3s;
+}
+
+.invitation strong { display: block; color: var(--ink); font: italic 1.45rem/1.3 var(--font-heading); }
+.invitation.aside { opacity: 0; }
+
 /* The sheet of paper beside the picture. */
 
 .sheet, .paper {
@@ -160,6 +184,17 @@ dialog.paper { width: min(44rem, 100vw - 1rem); max-width: none; background: var
 .ledger td { padding-block: 0.3rem; white-space: nowrap; }
 #total { flex: 1; }
 
+.sample { width: 100%; border-radius: 0.5rem; background: #111a30; }
+.sample polyline { fill: none; stroke: #e5483e; stroke-width: 11; }
+.sample line { stroke: #ffd666; stroke-width: 14; stroke-linecap: round; }
+.sample circle { fill: #ffd666; }
+.sample text { fill: #20140c; font: 700 95px system-ui, sans-serif; text-anchor: middle; dominant-baseline: central; }
+
+.explained { display: grid; grid-template-columns: 4.5rem 1fr; gap: 0.7rem; margin: 0.3rem 0 0; }
+.explained dt { color: var(--ink); font: 600 1.05rem var(--font-heading); }
+.explained dt small { display: block; color: var(--faded-ink); font: 0.75rem var(--font-sans); }
+.explained dd { margin: 0; }
+
 .threads { display: grid; grid-template-columns: repeat(auto-fit, minmax(16rem, 1fr)); gap: 0.6rem; }
 .threads button { display: grid; grid-template-columns: 1fr auto; align-content: start; align-items: baseline; gap: 0.25rem; padding: 0.75rem 0.9rem; border: 1.5px dashed #c3b28e; border-radius: 0.5rem; text-align: left; white-space: normal; }
 .threads button:hover { border-color: var(--thread); background: #fdf8ec; }
@@ -171,6 +206,10 @@ dialog.paper { width: min(44rem, 100vw - 1rem); max-width: none; background: var
   .sheet { margin: 0.25rem 0.5rem; }
   .page { padding-inline: 0; }
   .masthead { padding-inline: 0.75rem 0.25rem; }
-  h1 { font-size: 1.05rem; }
+  h1 { font-size: 1.05rem; line-height: 1.1; }
+  .masthead { gap: 0; min-height: 3rem; }
+  .masthead button { padding-inline: 0.55rem; }
+  .invitation { font-size: 0.8rem; }
+  .invitation strong { font-size: 1.05rem; }
   main { grid-template-columns: minmax(0, 1fr); gap: 0; }
 }

@@ -1,10 +1,11 @@
 // The page's title, and the buttons that open its dialogs.
 import icons { Icon }
 import ../game
+import ./help { Help }
 import ./ledger { Ledger }
 import ./threads { Threads }
 
-type Opened = nothing | threads | ledger
+type Opened = nothing | threads | ledger | help
 
 pub view Masthead() {
   var opened = Opened.nothing
@@ -17,6 +18,9 @@ pub view Masthead() {
     <button class="ghost" aria-label="Ledger" on.click={@opened = :ledger}>
       <Icon name={icons.table}/><span class="wide-only">"Ledger"</span>
     </button>
+    <button class="ghost" aria-label="How it works" on.click={@opened = :help}>
+      <Icon name={icons.circle_question_mark}/><span class="wide-only">"How it works"</span>
+    </button>
   </header>
   match @opened {
     :nothing => {}
@@ -25,6 +29,7 @@ pub view Masthead() {
       ending={game.outcome}
       on.close={@opened = :nothing}
     />
+    :help => <Help on.close={@opened = :nothing}/>
     :threads => <Threads on.close={@opened = :nothing}/>
   }
 }

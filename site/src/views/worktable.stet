@@ -72,6 +72,12 @@ pub view Worktable() {
     on.pointercancel={hand.let_go()}
     on.pointerleave={hand.leave()}
   ></canvas>
+  if game.stage == :scattering and game.round.readings.is_empty() {
+    <p class="invitation" class.aside={hand.aim?.start != hand.aim?.end}>
+      <strong>"A long thread lies tangled under this cloth."</strong>
+      "Drag across the cloth to scatter needles and measure it."
+    </p>
+  }
   <p id="keys" class="keys">{key_help(game.stage)}</p>
   <p id="news" class="sr-only" role="status">{@news}</p>
 }

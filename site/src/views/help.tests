@@ -1,0 +1,19 @@
+import test_tabs { css }
+import ../playing { open_game, throw }
+
+with test_tabs
+
+test "the cloth invites a first throw, and then gets out of the way" {
+  tab = open_game()
+  expect tab.is_visible("A long thread lies tangled under this cloth.")
+  throw(tab, "C2", "D3")
+  expect not tab.is_visible("A long thread lies tangled under this cloth.")
+}
+
+test "the help's needles count more crossings as the wave tightens" {
+  tab = open_game()
+  tab.click("How it works")
+  expect tab.texts(css(".sample text")) == ["0", "1", "4", "10"]
+  tab.click("Back to the cloth")
+  expect tab.count(css("dialog")) == 0
+}
