@@ -12,6 +12,7 @@ import ./rules/outcome { Outcome }
 import ./rules/puzzle { Kind, Puzzle }
 import ./rules/round { Ribbon, Round }
 import ./rules/survey { Survey }
+import ./sound
 import ./stopwatch
 
 pub var round = Round(link.linked_puzzle() else fresh_puzzle(:skein))
@@ -46,6 +47,7 @@ pub fn set_needle_angle(chosen: Angle) { @needle_angle = chosen }
 pub fn scatter(block: Block) {
   if not @round.scatter(block, @fall) { return }
   @throwing.start()
+  sound.play_handful(@round.last_handful())
 }
 
 pub fn start_guessing() { @wants_to_guess = true }
@@ -59,6 +61,7 @@ pub fn cut() {
   guess = @draft.finished() else return
   if not @round.cut(guess) { return }
   @ending.start()
+  sound.play_snip()
   if @outcome is some(outcome) { best.record(@round.puzzle.kind, outcome.score()) }
 }
 

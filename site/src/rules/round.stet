@@ -39,6 +39,8 @@ pub fn Round.new(puzzle: Puzzle) -> Round {
 
 pub fn Round.can_scatter(self) -> Bool { @handfuls_left > 0 and @guess is none }
 
+pub fn Round.last_handful(self) -> [Reading] { @readings[max(@readings.size - handful.size, 0)..] }
+
 pub fn Round.scatter(edit self, block: Block, fall: Fall) -> Bool {
   claim result == (old @handfuls_left > 0 and old @guess is none)
   claim if not result { identical(self, old self) }

@@ -1,6 +1,7 @@
 // The page's title, and the buttons that open its dialogs.
 import icons { Icon }
 import ../game
+import ../sound
 import ./help { Help }
 import ./ledger { Ledger }
 import ./threads { Threads }
@@ -20,6 +21,13 @@ pub view Masthead() {
     </button>
     <button class="ghost" aria-label="How it works" on.click={@opened = :help}>
       <Icon name={icons.circle_question_mark}/><span class="wide-only">"How it works"</span>
+    </button>
+    <button
+      class="ghost icon"
+      aria-label={if sound.is_on { "Mute" } else { "Unmute" }}
+      on.click={sound.toggle()}
+    >
+      <Icon name={if sound.is_on { icons.volume_2 } else { icons.volume_x }}/>
     </button>
   </header>
   match @opened {

@@ -37,9 +37,8 @@ live news = match game.stage {
 }
 
 fn last_handful() -> Text {
-  readings = game.round.readings
-  if readings.is_empty() { return "" }
-  counts = readings[readings.size - handful.size..].map(reading => "{reading.crossings}")
+  counts = game.round.last_handful().map(reading => "{reading.crossings}")
+  if counts.is_empty() { return "" }
   "The last handful counted {counts.join(", ")}."
 }
 
