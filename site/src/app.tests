@@ -1,4 +1,5 @@
 import test_tabs { css, open_tab, wait }
+import ./playing { canvas, guess, open_game, throw }
 
 with test_tabs
 
@@ -8,4 +9,26 @@ test "the page opens on a blue cloth" {
   expect tab.texts(css("h1")) == ["Needles on a Hidden Thread"]
   color = tab.color_at(css("canvas"), 100.0, 100.0)
   expect color.b > color.r + 40
+}
+
+test "a whole round fits a phone, and the next one starts with the cloth in view" {
+  tab = open_game()
+  tab.resize(360, 640)
+  tab.click("One way")
+  tab.click("Scatter all over")
+  expect not tab.overflows_horizontally(css("html"))
+  guess(tab, 140, 170, "C3")
+  tab.click("Skip to the result")
+  expect not tab.overflows_horizontally(css("html"))
+  tab.click("Next: Combed")
+  wait(1s)
+  expect tab.bounding_box(canvas).y > -1.0
+}
+
+test "random clicks and keys never break the page" {
+  set_time_limit(3m)
+  tab = open_game()
+  throw(tab, "A1", "C3")
+  if each(false, true) { guess(tab, 140, 170, "C3") }
+  tab.run_random_steps(40)
 }

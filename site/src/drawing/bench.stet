@@ -30,13 +30,13 @@ pub fn length_at(x: F64) -> Ribbon {
 
 pub fn has(place: Place) -> Bool { place.y > layout.quilt.bottom() + 10.0 }
 
-// Writes just after the end of a length, or just before it if there's no room.
+// Writes just before the end of a length, or just after it if the length is too short for that.
 pub fn write_at_end(brush: Brush, text: Str, length: Int, y: F64, color: Str) {
   x = x_of(length)
-  if x < layout.width - 125.0 * brush.text_scale {
-    brush.write(text, Place { x: x + 19.0, y }, 15.0, color, align: :left)
+  if x - zero_x > 130.0 * brush.text_scale {
+    brush.write(text, Place { x: x - 19.0, y }, 14.5, color, align: :right)
   } else {
-    brush.write(text, Place { x: x - 19.0, y }, 15.0, color, align: :right)
+    brush.write(text, Place { x: x + 19.0, y }, 14.5, color, align: :left)
   }
 }
 
@@ -44,7 +44,7 @@ pub fn draw_tape(brush: Brush) {
   brush.fill(Area { ..tape, y: tape.y + 2.0 }, "rgb(0 0 0 / 0.35)", radius: 3.0)
   brush.fill(tape, "#e9cf86", radius: 3.0)
   brush.fill(Area { ..tape, width: 5.0 }, "#a9adb5", radius: 2.0)
-  label_gap = if brush.text_scale > 1.2 { 5 * meter } else { meter }
+  label_gap = if brush.is_small() { 5 * meter } else { meter }
   for length in 0..=tape_length by meter / 4 {
     (x, tick) = (x_of(length), if length % meter == 0 { 9.0 } else { 4.0 })
     brush.line(

@@ -8,6 +8,8 @@ pub data Brush { pen: CanvasRenderingContext2D, text_scale: F64 }
 
 const typeface = `"Iowan Old Style", "Palatino Linotype", Palatino, serif`
 
+pub fn Brush.is_small(self) -> Bool { @text_scale > 1.2 }
+
 pub fn Brush.fill(self, area: Area, color: Str, radius: F64 = 0.0) {
   @pen.fill_style = color
   @pen.begin_path()

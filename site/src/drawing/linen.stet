@@ -27,23 +27,26 @@ pub fn draw_sheet(brush: Brush, unknown: [Patch]) {
 // `unwound` goes from 0 to 1. The thread leaves a faint print of where it lay.
 pub fn draw_thread(brush: Brush, pieces: [Segment], unwound: F64) {
   gone = pieces_gone(pieces, unwound)
-  trace(brush, pieces[..gone])
-  brush.stroke("#dd7466", 1.3)
-  trace(brush, pieces[gone..])
-  brush.stroke("rgb(90 20 10 / 0.22)", 3.6)
-  brush.stroke(scarlet, 1.9)
+  trace(brush, pieces[..gone], "#dd7466", 1.3)
+  trace(brush, pieces[gone..], scarlet, 2.2)
 }
 
 fn pieces_gone(pieces: [Segment], unwound: F64) -> Int {
   (unwound * F64(pieces.size)).to_int_clamped(0, pieces.size)
 }
 
-fn trace(brush: Brush, pieces: [Segment]) {
-  brush.pen.begin_path()
-  for i, piece in pieces {
-    (from, to) = (layout.place_of(piece.from), layout.place_of(piece.to))
-    if i == 0 { brush.pen.move_to(from.x, from.y) }
-    brush.pen.line_to(to.x, to.y)
+// A browser paints many short paths much faster than one long one that crosses itself.
+fn trace(brush: Brush, pieces: [Segment], color: Str, width: F64) {
+  for stretch in pieces.chunks(40) {
+    start = layout.place_of(stretch[0].from)
+    brush.pen.begin_path()
+    brush.pen.move_to(start.x, start.y)
+    for piece in stretch {
+      to = layout.place_of(piece.to)
+      brush.pen.line_to(to.x, to.y)
+    }
+
+    brush.stroke(color, width)
   }
 }
 
@@ -73,7 +76,7 @@ pub fn draw_unwinding(brush: Brush, ending: Outcome, unwound: F64) {
     brush.pen.begin_path()
     brush.pen.move_to(from.x, from.y)
     brush.pen.bezier_curve_to(from.x * 0.7, from.y * 0.5 + 300.0, -50.0, start.y, start.x, start.y)
-    brush.stroke(scarlet, 1.9)
+    brush.stroke(scarlet, 2.2)
   }
 
   brush.line(start, end, scarlet, 4.0)
@@ -83,7 +86,7 @@ pub fn draw_unwinding(brush: Brush, ending: Outcome, unwound: F64) {
     brush,
     "thread {words.exact_meters(length)}",
     length,
-    laid_out_y + 13.0,
+    laid_out_y + 17.0,
     "#ff9d8a",
   )
 }

@@ -60,7 +60,9 @@ pub fn draw_known(brush: Brush, patch: Patch, rate: F64) {
   brush.fill(area, "rgb(190 50 80 / {0.62 * min(rate / 7.0, 1.0)})")
 }
 
+// A small picture has no room for this among the needles. The ledger has the same figures.
 pub fn draw_share(brush: Brush, patch: Patch, length: Int) {
+  if brush.is_small() { return }
   area = layout.patch_area(patch)
   corner = Place { x: area.right() - 9.0, y: area.bottom() - 8.0 - 7.0 * brush.text_scale }
   brush.write(words.meters(length), corner, 11.5, "rgb(214 224 244 / 0.75)", align: :right)

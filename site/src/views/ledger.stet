@@ -59,7 +59,7 @@ pub view Ledger(readings: List<Reading>, ending: Outcome?, on.close) {
     <p class="note">
       "A patch's estimate is π/2 × its area × its crossings per needle ÷ the needle's 6 cm. More needles make it surer, but they don't make it count for more."
     </p>
-    <data_table.Table table={@table} label="Patches" cards={false} class="ledger">
+    <data_table.Table table={@table} label="Patches" class="ledger">
       view cell(entry, field) {
         match field {
           "estimate" => <span class.muted={entry.estimate is none}>{written(entry.estimate)}</span>

@@ -49,6 +49,13 @@ pub view Worktable() {
     ResizeObserver(_ => @shown_width = canvas.get_bounding_client_rect().width).observe(canvas)
   }
 
+  // On a phone the buttons are below the picture, which may have been scrolled out of sight.
+  task come_into_view {
+    restart on game.round.puzzle, game.stage == :uncovered
+
+    Window.scroll_into_view("cloth")
+  }
+
   task paint {
     restart on @shown, @shown_width
 

@@ -1,0 +1,33 @@
+import test_tabs { wait }
+import ../playing { color, open_game, throw }
+import ../rules/helpers { block }
+import ../rules/puzzle { Puzzle }
+import ../rules/round { Round }
+
+test "each needle lies where it fell, and glows by its own count" with test_tabs {
+  tab = open_game()
+  tab.click("One way")
+  tab.type("Angle of the needles", "60")
+  throw(tab, "B2", "E4")
+  wait(2s)
+
+  var round = Round(Puzzle { kind: :skein, number: 1 })
+  _ = round.scatter(block("B2", "E4"), :one_way(60))
+  expect Set.of(round.readings.map(it => it.crossings)).size >= 4
+  for reading in round.readings {
+    middle = layout.place_of(reading.needle.middle)
+    (along, across) = (
+      color(tab, middle + layout.heading(60.0) * 16.0),
+      color(tab, middle + layout.heading(150.0) * 16.0),
+    )
+    expect along.g > across.g + 20
+
+    // This is inside the bead, to the left of its number.
+    bead = color(tab, middle + Place { x: -5.5, y: 0.0 })
+    if reading.crossings == 0 {
+      expect bead.r < 100
+    } else if reading.crossings < 10 {
+      expect "{bead.r} {bead.g} {bead.b}" == glow(reading.crossings)
+    }
+  }
+}
