@@ -29,20 +29,35 @@ fn changes_sides(piece: Segment, needle: Segment) -> Bool {
 }
 
 pub fn crosses(piece: Segment, needle: Segment) -> Bool {
-  claim result == (changes_sides(piece, needle) and meets_between_ends(piece, needle))
+  // Only a piece that meets the needle is counted, and every piece that passes over it is.
+  claim if result {
+    reaches_line_of(piece, needle) and reaches_line_of(needle, piece)
+  }
+
+  claim if passes_line_of(piece, needle) and reaches_line_of(needle, piece) { result }
 
   if not changes_sides(piece, needle) { return false }
   (eye, tip) = (piece.offset_of(needle.from), piece.offset_of(needle.to))
   eye <= 0 <= tip or tip <= 0 <= eye
 }
 
-// The schoolbook test. The two lines meet at `from + t * (to - from)` along the needle, where t is
-// `above / below`, and that's on the needle if t is from 0 to 1.
-spec fn meets_between_ends(piece: Segment, needle: Segment) -> Bool {
-  (across, down) = (piece.to.x - piece.from.x, piece.to.y - piece.from.y)
-  above = (piece.from.x - needle.from.x) * down - (piece.from.y - needle.from.y) * across
-  below = (needle.to.x - needle.from.x) * down - (needle.to.y - needle.from.y) * across
+// The schoolbook test. Two lines meet at `from + t * (to - from)` along the first, and this gives t
+// as a fraction. Its denominator is zero if they're parallel.
+spec fn meeting(first: Segment, second: Segment) -> (Int, Int) {
+  (across, down) = (second.to.x - second.from.x, second.to.y - second.from.y)
+  above = (second.from.x - first.from.x) * down - (second.from.y - first.from.y) * across
+  below = (first.to.x - first.from.x) * down - (first.to.y - first.from.y) * across
+  (above, below)
+}
+
+spec fn reaches_line_of(first: Segment, second: Segment) -> Bool {
+  (above, below) = meeting(first, second)
   below != 0 and (0 <= above <= below or below <= above <= 0)
+}
+
+spec fn passes_line_of(first: Segment, second: Segment) -> Bool {
+  (above, below) = meeting(first, second)
+  0 < above < below or below < above < 0
 }
 
 // It makes no difference which way the thread was laid.
