@@ -60,7 +60,7 @@ canvas {
 canvas.playable { cursor: crosshair; }
 canvas:focus-visible { outline: 2px solid #ffe296; outline-offset: -2px; border-radius: 0.5rem; }
 
-.worktable { position: relative; }
+.worktable { position: sticky; top: 0; }
 .keys { display: none; position: absolute; inset: auto 0 0.4rem; margin: 0; color: #ffe296; font-size: 0.85rem; text-align: center; pointer-events: none; }
 canvas.playable:focus-visible ~ .keys { display: block; }
 
@@ -142,10 +142,9 @@ canvas.playable:focus-visible ~ .keys { display: block; }
 
 .direction { flex: none; width: 1.6rem; fill: var(--indigo); stroke: var(--indigo); stroke-width: 0.7; }
 
-.sheet .guesses { gap: 0.2rem; --primary: var(--ribbon); --primary-text: var(--ribbon); accent-color: var(--ribbon); }
+.sheet .guesses { gap: 0.2rem; }
 .sheet .guesses > div { align-items: center; min-height: 2rem; }
 .guesses output { min-width: 3.3em; }
-.guesses .direction { fill: var(--ribbon); stroke: var(--ribbon); }
 .guesses .missing { color: #96330f; }
 
 /* The notebook, and the results. */
@@ -165,7 +164,7 @@ canvas.playable:focus-visible ~ .keys { display: block; }
 .results .figure { display: flex; align-items: baseline; justify-content: space-between; }
 #score { flex: none; color: var(--thread); font: 2.3rem/1 var(--font-heading); }
 #score small { color: var(--faded-ink); font-size: 0.95rem; }
-.lessons { display: grid; gap: 0.4rem; margin: 0; padding-left: 1.1rem; font-size: 0.85rem; line-height: 1.4; }
+.lessons { display: grid; gap: 0.4rem; margin: 0 0 0.4rem; padding-left: 1.1rem; font-size: 0.85rem; line-height: 1.4; }
 
 .bars { display: flex; gap: 0.5rem; padding-top: 0.35rem; }
 .bars > div { display: grid; justify-items: center; width: 2rem; }
@@ -181,7 +180,7 @@ dialog.paper { width: min(44rem, 100vw - 1rem); max-width: none; background: var
 
 .paper footer { align-items: center; }
 .ledger { max-height: 58dvh; }
-.ledger td { padding-block: 0.3rem; white-space: nowrap; }
+.ledger td { white-space: nowrap; }
 #total { flex: 1; }
 
 .sample { width: 100%; border-radius: 0.5rem; background: #111a30; }
@@ -203,6 +202,7 @@ dialog.paper { width: min(44rem, 100vw - 1rem); max-width: none; background: var
 .threads .note { grid-column: 1 / -1; }
 
 @media (width < 56rem) {
+  .worktable { position: relative; }
   .sheet { margin: 0.25rem 0.5rem; }
   .page { padding-inline: 0; }
   .masthead { padding-inline: 0.75rem 0.25rem; }

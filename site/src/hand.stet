@@ -15,7 +15,9 @@ data Hold { pointer: Int, gesture: Gesture }
 var hold: Hold? = none
 
 pub fn press(event: PointerEvent) {
-  if event.button != 0 or @hold is not none { return }
+  // Ctrl and a click opens a menu on a Mac, and its release is never reported.
+  if event.button != 0 or event.ctrl { return }
+  if @hold is some(hold) and hold.pointer != event.id { return }
   place = place_of(event)
   gesture = gesture_at(place) else return
   @hold = Hold { pointer: event.id, gesture }

@@ -30,14 +30,11 @@ pub fn length_at(x: F64) -> Ribbon {
 
 pub fn has(place: Place) -> Bool { place.y > layout.quilt.bottom() + 10.0 }
 
-// Writes just before the end of a length, or just after it if the length is too short for that.
-pub fn write_at_end(brush: Brush, text: Str, length: Int, y: F64, color: Str) {
-  x = x_of(length)
-  if x - zero_x > 130.0 * brush.text_scale {
-    brush.write(text, Place { x: x - 19.0, y }, 14.5, color, align: :right)
-  } else {
-    brush.write(text, Place { x: x + 19.0, y }, 14.5, color, align: :left)
-  }
+// Writes at the start of a length, or just after its end if it's too short for that.
+pub fn write_label(brush: Brush, text: Str, length: Int, y: F64, color: Str) {
+  has_room = x_of(length) - zero_x > 130.0 * brush.text_scale
+  x = if has_room { zero_x + 8.0 } else { x_of(length) + 19.0 }
+  brush.write(text, Place { x, y }, 14.5, color, align: :left)
 }
 
 pub fn draw_tape(brush: Brush) {

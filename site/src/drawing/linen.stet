@@ -82,7 +82,7 @@ pub fn draw_unwinding(brush: Brush, ending: Outcome, unwound: F64) {
   brush.line(start, end, scarlet, 4.0)
   brush.stitched(1.0, 4.0, () => brush.line(start, end, "#ff9d8a", 1.6))
   brush.line(end, Place { ..end, y: bench.tape.bottom() - 10.0 }, "rgb(255 120 100 / 0.8)", 1.2)
-  bench.write_at_end(
+  bench.write_label(
     brush,
     "thread {words.exact_meters(length)}",
     length,

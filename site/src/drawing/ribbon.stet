@@ -68,7 +68,7 @@ fn draw_scissors(brush: Brush, pivot: Place, opening: F64) {
 }
 
 fn draw_label(brush: Brush, length: Ribbon) {
-  bench.write_at_end(brush, "ribbon {words.meters(length)}", length, reel.y, "#f0fffc")
+  bench.write_label(brush, "ribbon {words.meters(length)}", length, reel.y, "#f0fffc")
 }
 
 fn draw_satin(brush: Brush, from: F64, to: F64) {

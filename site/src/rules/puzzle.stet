@@ -1,5 +1,6 @@
 // The kinds of tangle. Each sets its own trap for a careless sample.
 import random
+import ./round { tape_length }
 import ./pen { Pen, Spot }
 import ./thread { Thread }
 
@@ -29,7 +30,7 @@ pub fn Puzzle.thread(self) -> Thread {
   var pen = Pen(random.stream(@number, Int(@kind)))
   var laid = lay(edit pen, @kind)
   for _ in 1..most_tries {
-    if laid.grain().strength() >= least_grain { break }
+    if laid.grain().strength() >= least_grain and laid.length() < tape_length { break }
     laid = lay(edit pen, @kind)
   }
 

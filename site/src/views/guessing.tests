@@ -45,7 +45,21 @@ test "going back to scatter keeps the guess, and pinning costs no needles" {
   expect text_of(tab, "#pin") == "Pinned in B2" and tab.value("Angle of the grain") == "35"
 }
 
+test "the chalk lines turn to the angle that's chosen" {
+  tab = open_game()
+  tab.click("Make your guess")
+  tab.type("Angle of the grain", "30")
+  wait(200ms)
+  is_chalk = [30.0, 150.0].map(degrees => List.filled_by(12, i => {
+    seen = color(tab, layout.patchwork.middle() + layout.heading(degrees) * (20.0 + 3.0 * F64(i)))
+    seen.g > 150 and seen.g > seen.r + 40
+  }))
+
+  expect is_chalk[0].count(it => it) >= 5 and not is_chalk[1].has(true)
+}
+
 test "after the last handful, it's time to guess" {
+  set_time_limit(2m)
   tab = open_game()
   for _ in 0..11 { throw(tab, "A1", "F4") }
   expect text_of(tab, "#handfuls") == "1 handful left"

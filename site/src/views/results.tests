@@ -68,6 +68,30 @@ test "the thread shows only after the cut, and then unwinds to its length beside
   expect tab.count(css("#score")) == 1
 }
 
+// How many of a dozen places along a line through the middle of the cloth are the answers' dark
+// red. They start beyond the ring around the knot, which is that color too.
+fn dark_red_along(tab: BrowserTab, degrees: F64) -> Int {
+  places = List.filled_by(
+    12,
+    i => layout.patchwork.middle() + layout.heading(degrees) * (140.0 + 3.0 * F64(i)),
+  )
+  places.count(place => is_dark_red(color(tab, place)))
+}
+
+fn is_dark_red(seen: TestColor) -> Bool { is_red(seen) and seen.r < 180 }
+
+test "the true knot and grain are marked in red, and the pin stays where it was put" {
+  tab = open_game()
+  guess(tab, 140, 170, "F4")
+  tab.click("Skip to the result")
+  wait(200ms)
+  expect dark_red_along(tab, 47.0) >= 5 and dark_red_along(tab, 170.0) == 0
+  knot = Place { x: 50.0 + 280.0, y: 42.0 + 230.0 }
+  expect [0.0, 90.0, 180.0].all(it => is_dark_red(color(tab, knot + layout.heading(it) * 40.0)))
+  head = color(tab, playing.middle_of("F4") + Place { x: 15.0, y: -27.0 })
+  expect head.g > head.r + 100
+}
+
 test "after the cut, the picture takes no more guesses, and another thread starts afresh" {
   tab = open_game()
   throw(tab, "A1", "B2")
