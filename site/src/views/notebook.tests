@@ -41,6 +41,11 @@ test "the length adds up each patch by its own area, and says what it leaves out
   wait(2s)
   expect color(tab, Place { x: 62.0 + 29.0 * meters, y: 595.0 }).a == 255
   expect color(tab, Place { x: 62.0 + 29.0 * (meters + 2.0), y: 595.0 }).a == 0
+  for side in [-1.0, 1.0] {
+    end = 62.0 + 29.0 * (meters + side * margin)
+    expect color(tab, Place { x: end - side, y: 598.0 }).a > 0
+    expect color(tab, Place { x: end + 6.0 * side, y: 598.0 }).a == 0
+  }
 }
 
 fn sweep(tab: BrowserTab, degrees: Int) {
@@ -69,4 +74,12 @@ test "needles that point one way get a warning, and three directions give the gr
   rate = survey.sectors[3].rate else panic("no needles at 90°")
   expect tab.name_of(css(".bars > :nth-child(4)"))
     == "90°: {(100.0 * rate).round()}% of the usual crossings"
+
+  // The bars are as tall as those rates.
+  wait(1s)
+  heights = tab.bounding_boxes(css(".well i")).map(box => box.height)
+  rates = survey.sectors.filter_map(sector => sector.rate)
+  for i in 1..3 {
+    expect (heights[i] / heights[0]).is_near(rates[i] / rates[0], 0.06)
+  }
 }

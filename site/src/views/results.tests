@@ -92,6 +92,30 @@ test "the true knot and grain are marked in red, and the pin stays where it was 
   expect head.g > head.r + 100
 }
 
+test "a dot marks each place where the thread crosses a needle" {
+  tab = open_game()
+  tab.click("One way")
+  throw(tab, "A1", "F4")
+  guess(tab, 140, 170, "F4")
+  wait(3s)
+
+  var round = Round(first)
+  _ = round.scatter(block("A1", "F4"), :one_way(0))
+  var dots = 0
+  for reading in round.readings {
+    (middle, level) = (reading.needle.middle, F64(reading.needle.middle.y) + 0.001)
+    for piece in first.thread().pieces {
+      share = (level - F64(piece.from.y)) / F64(piece.to.y - piece.from.y)
+      x = F64(piece.from.x) + share * F64(piece.to.x - piece.from.x)
+      if not (0.0 <= share <= 1.0 and (x - F64(middle.x)).abs() <= 300.0) { continue }
+      expect color(tab, Place { x: 50.0 + x / 10.0, y: 42.0 + level / 10.0 }).r < 45
+      dots += 1
+    }
+  }
+
+  expect dots == round.readings.sum(it => it.crossings) and dots > 5
+}
+
 test "after the cut, the picture takes no more guesses, and another thread starts afresh" {
   tab = open_game()
   throw(tab, "A1", "B2")
