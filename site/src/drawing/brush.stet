@@ -35,6 +35,10 @@ pub fn Brush.add_line(self, from: Place, to: Place) {
   @pen.line_to(to.x, to.y)
 }
 
+pub fn Brush.add_spoke(self, middle: Place, degrees: F64, reach: F64) {
+  @add_line(middle - layout.heading(degrees) * reach, middle + layout.heading(degrees) * reach)
+}
+
 pub fn Brush.line(self, from: Place, to: Place, color: Str, width: F64) {
   @pen.begin_path()
   @add_line(from, to)

@@ -1,30 +1,20 @@
 // Draws the cloth, as an indigo patchwork with white stitching.
 import browser
-import math { pi, tau }
 import ../rules/cloth { Block, Patch }
 import ../rules/handful { Fall }
 import ../words
 import ./brush { Brush }
+import ./embroidery { Motif }
 import ./layout { Area, Place }
 
 const dyes: [Str] = ["#2c4a7c", "#3a5f94", "#24406e", "#476fa3", "#31548a"]
-const floss = "rgb(232 238 250 / 0.34)"
-
-// None of these has a direction, which could be mistaken for the thread's grain.
-type Motif = crosses | waves | rings | stars
 
 pub fn draw_border(brush: Brush) {
-  brush.fill(
-    Area { ..layout.quilt, y: layout.quilt.y + 4.0 }.grown(2.0),
-    "rgb(0 0 0 / 0.35)",
-    radius: 12.0,
-  )
+  shadow = Area { ..layout.quilt, y: layout.quilt.y + 4.0 }.grown(2.0)
+  hem = layout.quilt.grown(-5.0)
+  brush.fill(shadow, "rgb(0 0 0 / 0.35)", radius: 12.0)
   brush.fill(layout.quilt, "#1a2947", radius: 10.0)
-  brush.stitched(
-    7.0,
-    5.0,
-    () => brush.outline(layout.quilt.grown(-5.0), "#c8553d", 1.4, radius: 6.0),
-  )
+  brush.stitched(7.0, 5.0, () => brush.outline(hem, "#c8553d", 1.4, radius: 6.0))
 }
 
 // Letters along the top, and numbers down the side.
@@ -43,12 +33,12 @@ pub fn draw_names(brush: Brush, color: Str) {
 
 pub fn draw_unknown(brush: Brush, patch: Patch) {
   area = layout.patch_area(patch)
+
+  // These sums only keep neighbors from looking alike.
   dye = dyes[(patch.column * 2 + patch.row * 3 + patch.row / 2) % dyes.size]
+  motif = Motif.all[(patch.column + patch.row * 2 + patch.row / 2) % Motif.all.size]
   brush.fill(area, dye)
-  brush.inside(
-    area.grown(-7.0),
-    () => embroider(brush, area, Motif.all[(patch.column + patch.row * 2 + patch.row / 2) % 4]),
-  )
+  embroidery.draw(brush, area.grown(-7.0), motif)
   brush.disc(area.middle(), 17.0 * brush.text_scale, dye)
   brush.write("?", area.middle() + Place { x: 0.0, y: 1.0 }, 22.0, "#e8eefa")
 }
@@ -73,25 +63,19 @@ pub fn draw_aim(brush: Brush, block: Block, fall: Fall) {
   area = layout.area_of(block)
   brush.fill(area, "rgb(255 226 150 / 0.12)")
   brush.outline(area, "#ffe296", 2.5, radius: 3.0)
-  for patch in block.patches() {
-    patch_area = layout.patch_area(patch)
-    for i, offset in [-0.28, 0.0, 0.28] {
-      degrees = if fall is :one_way(chosen) {
-        F64(chosen)
-      } else {
-        F64(patch.index() * 47 + i * 60)
-      }
+  for patch in block.patches() { draw_fall(brush, patch, fall) }
+}
 
-      brush.pen.begin_path()
-      add_spoke(
-        brush,
-        Place { x: patch_area.middle().x + offset * patch_area.width, y: patch_area.y + 22.0 },
-        degrees,
-        11.0,
-      )
-      brush.stroke("rgb(255 226 150 / 0.6)", 1.5)
-    }
+// Three little needles, which show how the real ones would lie.
+fn draw_fall(brush: Brush, patch: Patch, fall: Fall) {
+  area = layout.patch_area(patch)
+  brush.pen.begin_path()
+  for i, share in [0.22, 0.5, 0.78] {
+    degrees = if fall is :one_way(chosen) { chosen } else { patch.index() * 47 + i * 60 }
+    brush.add_spoke(Place { x: area.x + share * area.width, y: area.y + 22.0 }, F64(degrees), 11.0)
   }
+
+  brush.stroke("rgb(255 226 150 / 0.6)", 1.5)
 }
 
 // The cloth as it's rolled up from the left, with the middle of the roll at `x`.
@@ -114,51 +98,4 @@ pub fn draw_seams(brush: Brush) {
     brush.outline(area, "#0d1526", 1.5)
     brush.stitched(5.0, 4.0, () => brush.outline(area.grown(-4.0), "rgb(232 238 250 / 0.26)", 1.0))
   }
-}
-
-fn embroider(brush: Brush, area: Area, motif: Motif) {
-  brush.pen.begin_path()
-  for row in -4..=4 {
-    for column in -4..=4 {
-      add_motif(
-        brush,
-        motif,
-        area.middle() + Place { x: F64(column), y: F64(row) } * 22.0,
-        row % 2 != 0,
-      )
-    }
-  }
-
-  brush.stitched(
-    3.0,
-    if motif is :waves | :rings { 3.0 } else { 0.0 },
-    () => brush.stroke(floss, 1.0),
-  )
-}
-
-fn add_motif(brush: Brush, motif: Motif, at: Place, is_odd_row: Bool) {
-  match motif {
-    :crosses => for degrees in [0.0, 90.0] { add_spoke(brush, at, degrees, 4.0) }
-    :stars => for degrees in [30.0, 90.0, 150.0] {
-      add_spoke(
-        brush,
-        Place { ..at, x: at.x + (if is_odd_row { 11.0 } else { 0.0 }) },
-        degrees,
-        4.0,
-      )
-    }
-    :rings => add_arc(brush, at, 15.5, tau)
-    :waves => for radius in [11.0, 6.0] {
-      add_arc(brush, Place { ..at, x: at.x + (if is_odd_row { 11.0 } else { 0.0 }) }, radius, pi)
-    }
-  }
-}
-
-fn add_spoke(brush: Brush, middle: Place, degrees: F64, reach: F64) {
-  brush.add_line(middle - layout.heading(degrees) * reach, middle + layout.heading(degrees) * reach)
-}
-
-fn add_arc(brush: Brush, middle: Place, radius: F64, sweep: F64) {
-  brush.pen.move_to(middle.x - radius, middle.y)
-  brush.pen.arc(middle.x, middle.y, radius, pi, pi + sweep)
 }

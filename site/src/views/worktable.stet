@@ -5,7 +5,6 @@ import ../game
 import ../hand
 import ../keys
 import ../rules/cloth
-import ../rules/handful
 
 live shown = Scene {
   readings: game.round.readings,
