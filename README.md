@@ -40,8 +40,9 @@ are the cloth's 24 patches, which differ in size.
   that have needles, of π/2 × area × crossings per needle ÷ the needle's length. Needles in one patch
   never change another's share. More needles in a known patch can't raise the total, unless they're
   crossed more often than the ones that were there.
-- Only tested: that needles land evenly within a patch, and that with random needles on every patch
-  the estimate averages to within 3% of the true length, even with most of them on a crowded corner.
+- Only tested: each patch's area, that needles land evenly within a patch, and that with random
+  needles on every patch the estimate averages to within 3% of the true length, even with most of
+  them on a crowded corner.
 
 **Regions without needles are shown as unknown.** They keep their "?", and the total says that it
 leaves them out.

@@ -13,7 +13,7 @@ pub type Ribbon = Int where 0 <= it <= tape_length
 
 pub data Guess { ribbon: Ribbon, grain: Angle, knot: Point }
 
-// The thread is private, so nothing can draw it or measure it except through `uncovered`.
+// The thread is private, and `uncovered` is the only way to get it from a round.
 pub type Round {
   pub readonly puzzle: Puzzle,
   pub readonly readings: List<Reading>,
@@ -28,6 +28,8 @@ pub type Round {
   claim @readings.size + @handfuls_left * handful.size == @puzzle.kind.handfuls * handful.size
 
 pub fn Round.new(puzzle: Puzzle) -> Round {
+  claim result.puzzle == puzzle and result.readings.is_empty() and result.guess is none
+
   Round {
     puzzle,
     readings: [],
@@ -47,7 +49,11 @@ pub fn Round.scatter(edit self, block: Block, fall: Fall) -> Bool {
   claim if result { @handfuls_left == old @handfuls_left - 1 }
   claim @readings[..old @readings.size] == old @readings
   claim every i in old @readings.size..@readings.size { block.has(@readings[i].needle.patch()) }
-  claim identical(@thread, old @thread) and @guess == old @guess
+  claim if fall is :one_way(chosen) {
+    every i in old @readings.size..@readings.size { @readings[i].needle.angle == chosen }
+  }
+
+  claim identical(@thread, old @thread) and @puzzle == old @puzzle and @guess == old @guess
 
   if not @can_scatter() { return false }
   needles = handful.scatter(block, fall, @readings, @puzzle.luck())

@@ -44,7 +44,7 @@ view Length(survey: Survey) {
 view Grain(survey: Survey) {
   if survey.grain is some(angle) {
     <dd class="figure">"About {angle}°"<Direction angle={angle}/></dd>
-    <dd class="note">"Needles along the grain are crossed least."</dd>
+    <dd class="note">"Only rough. Needles along it are crossed least."</dd>
   } else {
     <Unknown advice="It takes needles in three directions on the same patches."/>
   }
