@@ -2,11 +2,12 @@
 import test_tabs { BrowserTab, TestColor, css, open_tab, wait }
 import ./drawing/layout { Place }
 import ./rules/helpers
+import ./rules/puzzle { Kind }
 
 pub const canvas = css("canvas")
 
-pub fn open_game() -> BrowserTab {
-  tab = open_tab("/?kind=skein&thread=1")
+pub fn open_game(kind: Kind = :skein, number: Int = 1) -> BrowserTab {
+  tab = open_tab("/?kind={kind.name}&thread={number}")
   tab.resize(1280, 800)
   tab.set_frame_rate(10)
   wait(300ms)
@@ -32,6 +33,10 @@ pub fn drag(tab: BrowserTab, from: Place, to: Place) {
 }
 
 pub fn throw(tab: BrowserTab, from: Str, to: Str) { drag(tab, middle_of(from), middle_of(to)) }
+
+pub fn scatter_all_over(tab: BrowserTab, times: Int) {
+  for _ in 0..times { tab.click("Scatter all over") }
+}
 
 // Pins the middle of a patch, sets the sliders and cuts. The ribbon is in tenths of a meter.
 pub fn guess(tab: BrowserTab, ribbon: Int, grain: Int, knot: Str) {
