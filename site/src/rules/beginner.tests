@@ -1,0 +1,65 @@
+// Whole rounds, played by someone who believes the hint and the notebook. Unlike the other tests of
+// the estimate, these choose their throws by the counts so far.
+import ./cloth { Block, Patch }
+import ./estimate
+import ./needle { Reading }
+import ./puzzle { Kind, Puzzle }
+import ./round { Round }
+import ./survey { Survey }
+
+// A player may judge a patch by all of its needles, or by the one that glows most.
+type Brightness = average | peak
+
+fn glow(readings: [Reading], patch: Patch, brightness: Brightness) -> F64 {
+  match brightness {
+    :average => estimate.tally(readings, patch).rate() else 0.0
+    :peak =>
+      F64(readings.filter(it => it.needle.patch() == patch).map(it => it.crossings).max() else 0)
+  }
+}
+
+data Ending { survey: Survey, true_length: Int }
+
+fn Ending.error(self) -> Int { (@survey.length else panic("no needle fell")) - @true_length }
+fn Ending.is_within_margin(self) -> Bool { @error().abs() <= @survey.margin }
+
+fn Ending.is_cautioned(self) -> Bool {
+  not (@survey.unknown.is_empty() and @survey.lopsided.is_empty())
+}
+
+// Scatters all over, and then spends a handful on each of the brightest patches until none is left.
+fn play(chosen: Puzzle, times_all_over: Int, brightness: Brightness) -> Ending {
+  var played = Round(chosen)
+  for _ in 0..times_all_over { _ = played.scatter(cloth.whole, :any_way) }
+  brightest_first = cloth.patches.sorted_by(patch => -glow(played.readings, patch, brightness))
+  for patch in brightest_first[..played.handfuls_left] {
+    _ = played.scatter(Block.of(patch), :any_way)
+  }
+
+  Ending { survey: Survey.of(played.readings), true_length: chosen.thread().length() }
+}
+
+// A hint that names no number is taken to ask for two, the fewest that reach every patch.
+fn times_asked_for(hint: Str) -> Int {
+  numbers: List<Text> = ["three", "four", "five", "six", "seven", "eight", "nine", "ten", "eleven"]
+  numbers.find_where(it => hint.contains("all over {it} times")).map(index => index + 3) else 2
+}
+
+test "a hint to look where it's bright finds the length within the ± in six rounds of ten" {
+  set_time_limit(4m)
+  kind = each(Kind.all.filter(it => it.hint.contains("bright")))
+  brightness = each(Brightness.all)
+  endings = List.filled_by(300, i => {
+    play(Puzzle { kind, number: i + 1 }, times_asked_for(kind.hint), brightness)
+  })
+
+  expect endings.count(it => it.is_within_margin()) >= 180
+}
+
+test "however soon a player turns to the bright patches, the ± holds or there's a caution" {
+  set_time_limit(2m)
+  times = each(2..=11)
+  endings = List.filled_by(40, i => play(Puzzle { kind: :skein, number: i + 1 }, times, :average))
+  trusted = endings.filter(it => not it.is_cautioned())
+  expect 10 * trusted.count(it => it.is_within_margin()) >= 6 * trusted.size
+}
