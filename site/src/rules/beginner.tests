@@ -39,10 +39,10 @@ fn play(chosen: Puzzle, times_all_over: Int, brightness: Brightness) -> Ending {
   Ending { survey: Survey.of(played.readings), true_length: chosen.thread().length() }
 }
 
-// A hint that names no number is taken to ask for two, the fewest that reach every patch.
 fn times_asked_for(hint: Str) -> Int {
   numbers: List<Text> = ["three", "four", "five", "six", "seven", "eight", "nine", "ten", "eleven"]
-  numbers.find_where(it => hint.contains("all over {it} times")).map(index => index + 3) else 2
+  index = numbers.find_where(it => hint.contains("all over {it} times"))
+  3 + (index else panic("the hint doesn't say how often to scatter all over"))
 }
 
 test "a hint to look where it's bright finds the length within the ± in six rounds of ten" {

@@ -5,7 +5,7 @@ import ./pen { Pen, Spot }
 import ./thread { Thread }
 
 pub table Kind | title: Str       | handfuls: Int | hint: Str {
-  skein        | "Loose skein"    | 12            | "An easy wander with one knot in it. Reach every patch, then look again where it's bright."
+  skein        | "Loose skein"    | 12            | "An easy wander with one knot in it. Scatter all over eight times, then look again where it's bright."
   combed       | "Combed"         | 12            | "Much of this one runs one way. Needles along the grain miss it, and needles across it overcount."
   corner       | "Crowded corner" | 10            | "A lot of this one is heaped in a corner. Don't judge the cloth by it, and don't miss it."
   decoys       | "Three knots"    | 10            | "One knot is denser than the other two. A single lucky needle can point to the wrong one."

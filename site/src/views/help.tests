@@ -17,3 +17,9 @@ test "the help's needles count more crossings as the wave tightens" {
   tab.click("Back to the cloth")
   expect tab.count(css("dialog")) == 0
 }
+
+test "the help explains the trap of looking again only where it's bright" {
+  tab = open_game()
+  tab.click("How it works")
+  expect tab.has_text(css("dialog"), "Looking again only where it's bright pulls the total down")
+}
