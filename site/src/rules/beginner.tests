@@ -24,7 +24,7 @@ fn Ending.error(self) -> Int { (@survey.length else panic("no needle fell")) - @
 fn Ending.is_within_margin(self) -> Bool { @error().abs() <= @survey.margin }
 
 fn Ending.is_cautioned(self) -> Bool {
-  not (@survey.unknown.is_empty() and @survey.lopsided.is_empty())
+  not (@survey.unknown.is_empty() and @survey.thin.is_empty() and @survey.lopsided.is_empty())
 }
 
 // Scatters all over, and then spends a handful on each of the brightest patches until none is left.

@@ -27,3 +27,22 @@ test "a patch is lopsided until its aimed needles are balanced" {
   expect lopsided_patches([level, reading("D3", 1, angle: 90, is_aimed: true)]).is_empty()
   expect lopsided_patches([level, reading("D3", 1, angle: 20)]).is_empty()
 }
+
+fn needles(name: Str, count: Int) -> List<Reading> { List.filled(count, reading(name, 1)) }
+
+test "a patch is thin with 1 to 3 needles, when another has at least 3 more" {
+  // These are the fewest needles on F4 that make A1 thin, when it has 1, 2 or 3.
+  (own, enough) = each((1, 4), (2, 5), (3, 6))
+  expect thin_patches(needles("A1", own) + needles("F4", enough - 1)).is_empty()
+  expect thin_patches(needles("A1", own) + needles("F4", enough)) == [patch("A1")]
+}
+
+test "a patch with no needles, or with four, is never thin" {
+  expect thin_patches([]).is_empty()
+  expect thin_patches(needles("A1", each(0, 4)) + needles("F4", 100)).is_empty()
+}
+
+test "aimed needles count like any others toward a patch being thin" {
+  aimed = ["A1", "F4", "F4", "F4", "F4"].map(name => reading(name, 0, is_aimed: true))
+  expect thin_patches(aimed) == [patch("A1")]
+}

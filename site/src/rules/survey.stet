@@ -11,6 +11,7 @@ pub data Survey {
   length: Int?,
   margin: Int,
   unknown: List<Patch>,
+  thin: List<Patch>,
   lopsided: List<Patch>,
   grain: Angle?,
   sectors: List<Sector>,
@@ -19,11 +20,13 @@ pub data Survey {
 
 pub fn Survey.of(readings: [Reading]) -> Survey {
   claim result.length == (if readings.is_empty() { none } else { some(buffon.total(readings)) })
+  claim result.thin == cloth.patches.filter(patch => caution.is_thin(readings, patch))
 
   Survey {
     length: if readings.is_empty() { none } else { estimate.length(readings) },
     margin: caution.margin(readings),
     unknown: estimate.unknown_patches(readings),
+    thin: caution.thin_patches(readings),
     lopsided: caution.lopsided_patches(readings),
     grain: grain.direction(readings),
     sectors: grain.sectors(readings),

@@ -31,6 +31,11 @@ view Length(survey: Survey) {
         "Leaves out {survey.unknown.size.with_noun("unknown patch", "unknown patches")}."
       </dd>
     }
+    if not survey.thin.is_empty() {
+      <dd class="note caution">
+        "{survey.thin.size.with_noun("patch has", "patches have")} too few needles beside the others. Looking again only where it's bright pulls the total down."
+      </dd>
+    }
     if not survey.lopsided.is_empty() {
       <dd class="note caution">
         "In {survey.lopsided.size.with_noun("patch", "patches")} the needles mostly point one way, so combed thread could fool them."

@@ -105,6 +105,12 @@ fn lessons(ending: Outcome, survey: Survey) -> List<Text> {
     )
   }
 
+  if not survey.thin.is_empty() {
+    found.push(
+      "The {survey.thin.size.with_noun("patch", "patches")} with too few needles said {words.meters(ending.thin_said)}, and really held {words.meters(ending.thin_held)}."
+    )
+  }
+
   if not survey.lopsided.is_empty() {
     found.push(
       "In {survey.lopsided.size.with_noun("patch", "patches")} your needles mostly pointed one way. Along the grain they count too few, and across it too many."

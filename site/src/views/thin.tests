@@ -1,6 +1,9 @@
 // What the page says of patches that have too few needles beside the others.
 import test_tabs { BrowserTab, css }
 import ../playing { guess, open_game, scatter_all_over, text_of, throw }
+import ../rules/helpers { block, patch }
+import ../rules/puzzle { Kind, Puzzle }
+import ../rules/round { Round }
 
 with test_tabs
 
@@ -34,4 +37,79 @@ test "looking again only where it's bright gets a caution, and the cut shows wha
 test "the first hint asks for enough needles everywhere before the bright patches" {
   expect text_of(open_game(), ".label p")
     == "An easy wander with one knot in it. Scatter all over eight times, then look again where it's bright."
+}
+
+test "scattering only all over never gets the caution" {
+  (kind, handfuls) = each((Kind.skein, 12), (Kind.thimble, 3))
+  tab = open_game(kind: kind, number: 2)
+  for _ in 0..handfuls {
+    scatter_all_over(tab, 1)
+    expect not text_of(tab, "#length").contains("too few")
+  }
+
+  if kind == :skein { expect text_of(tab, "#length .figure") == "15.7 m ± 1.7 m" }
+  expect look_back(tab).is_empty()
+}
+
+test "the caution counts down, and goes, as the other patches catch up" {
+  tab = open_game(number: 2)
+  scatter_all_over(tab, 2)
+  throw(tab, "C1", "C1")
+  expect cautions(tab) == [too_few("23 patches have")]
+  scatter_all_over(tab, 5)
+  expect cautions(tab) == [too_few("9 patches have")]
+  scatter_all_over(tab, 1)
+  expect cautions(tab).is_empty()
+}
+
+test "three needles more on some patches make the others thin, and two more don't" {
+  tab = open_game(number: 2)
+  scatter_all_over(tab, 2)
+  throw(tab, "A1", "B2")
+  expect cautions(tab) == [too_few("20 patches have")]
+
+  wider = open_game(number: 2)
+  scatter_all_over(wider, 2)
+  throw(wider, "A1", "C2")
+  expect cautions(wider).is_empty()
+}
+
+test "unknown patches aren't thin, and the two cautions show together" {
+  tab = open_game(number: 2)
+  throw(tab, "C1", "C1")
+  expect cautions(tab) == ["Leaves out 23 unknown patches."]
+  scatter_all_over(tab, 1)
+  expect cautions(tab) == ["Leaves out 11 unknown patches.", too_few("12 patches have")]
+}
+
+test "seven scatters all over leave patches thin after a click, and eight don't" {
+  times = each(7, 8)
+  tab = open_game(number: 2)
+  scatter_all_over(tab, times)
+  throw(tab, "C1", "C1")
+  expect cautions(tab) == if times == 7 { [too_few("12 patches have")] } else { [] }
+}
+
+test "one thin patch is written in the singular, beside the other cautions and lessons" {
+  tab = open_game(number: 2)
+  tab.click("One way")
+
+  // Column C gets three needles on each patch, and then all of it but C1 gets four more.
+  throw(tab, "C1", "C4")
+  throw(tab, "C2", "C4")
+  expect cautions(tab) == [
+    "Leaves out 20 unknown patches.",
+    too_few("1 patch has"),
+    "In 4 patches the needles mostly point one way, so combed thread could fool them.",
+  ]
+
+  var round = Round(Puzzle { kind: :skein, number: 2 })
+  _ = round.scatter(block("C1", "C4"), :one_way(0))
+  crossings = round.readings.filter(it => it.needle.patch().name() == "C1").sum(it => it.crossings)
+  said = 1.5708 * 130.0 * F64(crossings) / 3.0 / 6.0 / 100.0
+  held = 0.003 * F64(round.puzzle.thread().pieces.count(it => patch("C1").has(it.from)))
+  lessons = look_back(tab)
+  expect lessons.size == 3 and crossings > 0
+  expect lessons[1]
+    == "The 1 patch with too few needles said {said.to_fixed(1)} m, and really held {held.to_fixed(1)} m."
 }
