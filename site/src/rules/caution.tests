@@ -1,5 +1,7 @@
+import ./handful { Fall }
 import ./helpers { block, patch, reading, throw }
-import ./puzzle { Kind, Puzzle }
+import ./puzzle { Kind, Number, Puzzle }
+import ./round { Round }
 
 test "the margin grows with the spread of a patch's counts" {
   // In C2, each crossing per needle stands for 26.18 cm. The spread is (2 + 4 + 4) / 2.
@@ -45,4 +47,15 @@ test "a patch with no needles, or with four, is never thin" {
 test "aimed needles count like any others toward a patch being thin" {
   aimed = ["A1", "F4", "F4", "F4", "F4"].map(name => reading(name, 0, is_aimed: true))
   expect thin_patches(aimed) == [patch("A1")]
+}
+
+test "scattering all over leaves no patch thin, however the needles fall" (
+  falls: List<Fall>,
+  number: Number,
+) {
+  var round = Round(Puzzle { kind: :skein, number })
+  for fall in falls {
+    _ = round.scatter(cloth.whole, fall)
+    expect thin_patches(round.readings).is_empty()
+  }
 }

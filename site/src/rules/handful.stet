@@ -6,6 +6,7 @@
 import random
 import ./angle { Angle }
 import ./cloth { Block, Patch }
+import ./evenness
 import ./geometry { Point }
 import ./needle { Needle, Reading }
 
@@ -21,6 +22,8 @@ pub fn scatter(block: Block, fall: Fall, earlier: [Reading], luck: u32) -> List<
     every needle in result { needle.angle == chosen }
   }
 
+  claim if block == cloth.whole { evenness.is_fewest_first(result, earlier) }
+
   var rng = random.stream(luck, cloth.patch_count + earlier.size)
   var order = block.patches()
   rng.shuffle(edit order)
@@ -29,12 +32,18 @@ pub fn scatter(block: Block, fall: Fall, earlier: [Reading], luck: u32) -> List<
   order.sort_by(patch => count_in(patch, earlier))
   var needles = List<Needle>()
   for i in 0..size {
+    invariant every j, needle in needles { needle.patch() == order[j % order.size] }
+
     patch = order[i % order.size]
     middle = landing_spot(patch, count_in(patch, earlier) + i / order.size, luck)
     needles.push(match fall {
       :any_way => Needle { middle, angle: rng.below(180) }
       :one_way(chosen) => Needle { middle, angle: chosen, is_aimed: true }
     })
+  }
+
+  proof if block == cloth.whole {
+    evenness.dealing_in_order_is_fewest_first(needles, earlier, order)
   }
 
   needles

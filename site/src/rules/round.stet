@@ -1,6 +1,7 @@
 // One round of the game: a hidden thread, the needles on it, and at last the player's guess.
 import ./angle { Angle }
 import ./cloth { Block }
+import ./evenness { is_even }
 import ./geometry { Point, meter }
 import ./handful { Fall }
 import ./needle { Reading }
@@ -29,6 +30,7 @@ pub type Round {
 
 pub fn Round.new(puzzle: Puzzle) -> Round {
   claim result.puzzle == puzzle and result.readings.is_empty() and result.guess is none
+  claim is_even(result.readings)
 
   Round {
     puzzle,
@@ -53,11 +55,16 @@ pub fn Round.scatter(edit self, block: Block, fall: Fall) -> Bool {
     every i in old @readings.size..@readings.size { @readings[i].needle.angle == chosen }
   }
 
+  claim if block == cloth.whole and is_even(old @readings) { is_even(@readings) }
   claim identical(@thread, old @thread) and @puzzle == old @puzzle and @guess == old @guess
 
   if not @can_scatter() { return false }
   needles = handful.scatter(block, fall, @readings, @puzzle.luck())
   landed = needles.map(needle => Reading { needle, crossings: @thread.crossings(needle) })
+  proof if block == cloth.whole and is_even(@readings) {
+    evenness.fewest_first_stays_even(@readings, needles, landed)
+  }
+
   @readings.extend(landed)
   @handfuls_left -= 1
   true
