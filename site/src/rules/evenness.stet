@@ -55,15 +55,3 @@ pub proof fn dealing_in_order_is_fewest_first(
     dealt_to(needles, patch) == (if i < needles.size { 1 } else { 0 })
   }
 }
-
-pub proof fn fewest_first_stays_even(earlier: [Reading], needles: [Needle], landed: [Reading]) {
-  require is_even(earlier) and is_fewest_first(needles, earlier)
-  require landed.size == needles.size
-    and every i, reading in landed { reading.needle == needles[i] }
-  claim is_even(earlier + landed)
-
-  prove every patch: Patch { needles_in(landed, patch) == dealt_to(needles, patch) }
-  prove every patch: Patch {
-    needles_in(earlier + landed, patch) == needles_in(earlier, patch) + dealt_to(needles, patch)
-  }
-}

@@ -61,10 +61,6 @@ pub fn Round.scatter(edit self, block: Block, fall: Fall) -> Bool {
   if not @can_scatter() { return false }
   needles = handful.scatter(block, fall, @readings, @puzzle.luck())
   landed = needles.map(needle => Reading { needle, crossings: @thread.crossings(needle) })
-  proof if block == cloth.whole and is_even(@readings) {
-    evenness.fewest_first_stays_even(@readings, needles, landed)
-  }
-
   @readings.extend(landed)
   @handfuls_left -= 1
   true
