@@ -40,15 +40,22 @@ are the cloth's 24 patches, which differ in size.
   that have needles, of π/2 × area × crossings per needle ÷ the needle's length. Needles in one patch
   never change another's share. More needles in a known patch can't raise the total, unless they're
   crossed more often than the ones that were there.
-- Only tested: each patch's area, that needles land evenly within a patch, and that with random
-  needles on every patch the estimate averages to within 3% of the true length, even with most of
-  them on a crowded corner.
+- Only tested: each patch's area, that needles land evenly within a patch, and how near the estimate
+  comes to the true length, which depends on the play (see "How far to trust the length").
 
 **Regions without needles are shown as unknown.** They keep their "?", and the total says that it
 leaves them out.
 
 - Proved: a patch has no estimate, and is listed as unknown, exactly when it has no needles.
 - Only tested: that the cloth, the notebook and the ledger show it so.
+
+**The notebook cautions of thin patches.** A patch is thin when it has 1 to 3 needles, aimed or not,
+and another patch has at least 3 more than it. An unknown patch is never thin. The caution gives
+their number, and after the cut, "Looking back" gives what they said and what they really held.
+
+- Proved: the patches that are listed as thin are exactly those. Scattering only all over never
+  makes a patch thin.
+- Only tested: that the notebook shows the caution and its number, and the line in "Looking back".
 
 **A round is fair.**
 
@@ -63,6 +70,30 @@ The proofs are about calls that return, and don't rule out a panic. The estimate
 margin (one standard error) and everything on the page are only tested. The tests read the canvas
 back by its colors, so they don't check the digits that are painted on it, and they don't hear the
 sound.
+
+## How far to trust the length
+
+**The 3% and the ± are for throws that aren't chosen by the counts so far,** with random needles on
+every patch. Then the estimate averages to within 3% of the true length over many rounds, even with
+most of the needles on a crowded corner. A single round is often further off. The true length is
+within the ± in about eight rounds of ten after ten or more scatters all over, but in only about
+half after two or three.
+
+**Throws that are chosen by the counts get neither promise.** Looking again only where it's bright
+corrects the counts that were high by luck and leaves the low ones, so the total comes out short,
+and the ± doesn't allow for that. A player who follows Loose skein's hint still finds the true
+length within the ± in at least six rounds of ten. A test plays these on Nos. 1 to 300:
+
+| Thread | Scatters all over | Then a click on each of the | Average error | Within the ± |
+|-|-:|-|-:|-:|
+| Loose skein | 12 | | 0% | 244 of 300 |
+| A thimbleful | 3 | | 1% short | 160 of 300 |
+| Loose skein, by its hint | 8 | 4 brightest patches | 4% short | 214 of 300 |
+| Loose skein | 4 | 8 brightest patches | 13% short | 112 of 300 |
+| Loose skein | 2 | 10 brightest patches | 26% short | 35 of 300 |
+
+The caution of thin patches catches the last two, but not every such play. Two scatters all over and
+one drag across the brightest block of six leave no patch thin, and measured 11% short on average.
 
 ## Choices that the brief left open
 

@@ -1,5 +1,6 @@
 // Whole rounds, played by someone who believes the hint and the notebook. Unlike the other tests of
 // the estimate, these choose their throws by the counts so far.
+import math
 import ./cloth { Block, Patch }
 import ./estimate
 import ./needle { Reading }
@@ -54,12 +55,28 @@ test "a hint to look where it's bright finds the length within the ± in six rou
   })
 
   expect endings.count(it => it.is_within_margin()) >= 180
+  expect not endings.any(it => it.is_cautioned())
 }
 
-test "however soon a player turns to the bright patches, the ± holds or there's a caution" {
+test "however soon a player starts clicking the bright patches, the ± holds or there's a caution" {
   set_time_limit(2m)
   times = each(2..=11)
   endings = List.filled_by(40, i => play(Puzzle { kind: :skein, number: i + 1 }, times, :average))
   trusted = endings.filter(it => not it.is_cautioned())
   expect 10 * trusted.count(it => it.is_within_margin()) >= 6 * trusted.size
+}
+
+test "each way of playing does as well as the table in README.md says" {
+  set_time_limit(4m)
+  (kind, times, percent_off, within_margin) = each(
+    (Kind.skein, 12, 0.0, 244),
+    (Kind.thimble, 3, -1.0, 160),
+    (Kind.skein, 8, -4.0, 214),
+    (Kind.skein, 4, -13.0, 112),
+    (Kind.skein, 2, -26.0, 35),
+  )
+  endings = List.filled_by(300, i => play(Puzzle { kind, number: i + 1 }, times, :average))
+  average_error = math.sum_of(endings, it => F64(it.error()) / F64(it.true_length)) / 300.0
+  expect (100.0 * average_error).is_near(percent_off, 0.5)
+  expect endings.count(it => it.is_within_margin()) == within_margin
 }
