@@ -1,5 +1,6 @@
 import widgets/toasts { ToastList }
 import widgets/tooltips { Tooltips }
+import ./drawing/lettering { Ink, Lettering }
 import ./game
 import ./hand
 import ./views/guessing { Guessing }
@@ -8,6 +9,8 @@ import ./views/notebook { Notebook }
 import ./views/results { Results, Unwinding }
 import ./views/scattering { Scattering }
 import ./views/worktable { Worktable }
+
+with Lettering = Ink {}
 
 view Page() {
   <div class="page dark" on.keydown.escape={hand.let_go()}>

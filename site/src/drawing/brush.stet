@@ -2,6 +2,7 @@
 import browser
 import math { tau }
 import ./layout { Area, Place }
+import ./lettering { Lettering }
 
 // `text_scale` is over 1 when the picture is small, so that its words can still be read.
 pub data Brush { pen: CanvasRenderingContext2D, text_scale: F64 }
@@ -84,7 +85,7 @@ pub fn Brush.write(
   @pen.text_align = align
   @pen.text_baseline = :middle
   @pen.fill_style = color
-  @pen.fill_text(text, at.x, at.y)
+  Lettering.write(@pen, text, at)
 }
 
 pub fn Brush.stitched(self, stitch: F64, gap: F64, draw: fn()) {

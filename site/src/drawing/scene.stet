@@ -10,6 +10,7 @@ import ../rules/survey { Survey }
 import ./bench
 import ./brush { Brush }
 import ./layout { Area }
+import ./lettering { Lettering }
 import ./linen
 import ./marks
 import ./needles
@@ -101,7 +102,7 @@ fn fresh_brush(canvas: HTMLCanvasElement, shown_width: F64) -> Brush? {
   }
 
   pen.set_transform(zoom, 0, 0, zoom, 0, 0)
-  pen.clear_rect(0, 0, layout.width + 1.0, layout.height + 1.0)
+  Lettering.wipe(pen)
   pen.line_cap = :round
   pen.line_join = :round
   Brush { pen, text_scale: (600.0 / shown_width).clamp(1.0, 1.6) }

@@ -1,0 +1,84 @@
+// Finds the ink of the numbers in the finished picture, so none is hidden by later paint, or is the
+// color of its ground. lettering.tests reads what they say.
+import test_tabs { BrowserTab, TestColor, wait }
+import ../playing { canvas, guess, middle_of, open_game, throw }
+import ../rules/helpers { block, patch }
+import ../rules/puzzle { Puzzle }
+import ../rules/round { Round }
+import ./layout { Place }
+
+with test_tabs
+
+// The first thread after one handful on its top half, on a screen that's sharp enough to read.
+fn open_sharp() -> BrowserTab {
+  tab = open_game()
+  tab.resize(1280, 800, pixel_ratio: 3.0)
+  tab.set_reduced_motion(true)
+  throw(tab, "A1", "F2")
+  wait(200ms)
+  tab
+}
+
+fn its_readings() -> List<Reading> {
+  var round = Round(Puzzle { kind: :skein, number: 1 })
+  _ = round.scatter(block("A1", "F2"), :any_way)
+  round.readings
+}
+
+// How many strokes a level line meets, from `reach` on the left of a place to as far on its right.
+fn strokes(tab: BrowserTab, middle: Place, reach: Int, is_ink: fn(TestColor) -> Bool) -> Int {
+  zoom = playing.on_screen(tab, Place { x: 1.0, y: 1.0 }).x
+  var count = 0, was_ink = false
+  for step in -2 * reach..=2 * reach {
+    is_on_ink = is_ink(tab.color_at(canvas, (middle.x + F64(step) / 2.0) * zoom, middle.y * zoom))
+    if is_on_ink and not was_ink { count += 1 }
+    was_ink = is_on_ink
+  }
+
+  count
+}
+
+fn is_dark(seen: TestColor) -> Bool { seen.a > 200 and seen.r < 110 }
+fn is_pale(seen: TestColor) -> Bool { seen.a > 120 and seen.g > 100 }
+
+test "each needle's count shows on its bead, where a 0 has two strokes and a 1 has one" {
+  set_time_limit(2m)
+  (tab, readings) = (open_sharp(), its_readings())
+  expect readings.any(it => it.crossings == 0) and readings.any(it => it.crossings == 1)
+  for reading in readings {
+    middle = layout.place_of(reading.needle.middle)
+    match reading.crossings {
+      0 => expect strokes(tab, middle, 5, is_pale) == 2
+      1 => expect strokes(tab, middle, 5, is_dark) == 1
+      else => expect strokes(tab, middle, 5, is_dark) > 0
+    }
+  }
+}
+
+test "a patch's share or its ? shows on the cloth, and the tape's numbers and labels on the bench" {
+  set_time_limit(2m)
+  tab = open_sharp()
+  known = layout.patch_area(patch("A1"))
+  expect strokes(tab, Place { x: known.right() - 24.0, y: known.bottom() - 15.0 }, 16, is_pale) >= 4
+  expect strokes(tab, middle_of("A4") + Place { x: 0.0, y: -2.0 }, 8, seen => seen.r > 180) > 0
+  expect strokes(tab, Place { x: 62.0 + 29.0 * 1.0, y: 615.0 }, 8, is_dark) == 1
+  expect strokes(tab, Place { x: 62.0 + 29.0 * 11.0, y: 615.0 }, 8, is_dark) == 2
+
+  said = F64(Survey.of(its_readings()).length else 0) / 10_000.0
+  expect strokes(tab, Place { x: 62.0 + 29.0 * said, y: 581.0 }, 30, is_pale) >= 8
+}
+
+test "after the cut, the counts show beside the needles, and the lengths on ribbon and thread" {
+  set_time_limit(2m)
+  tab = open_sharp()
+  guess(tab, 140, 170, "F4")
+  wait(200ms)
+  for reading in its_readings().filter(it => it.crossings > 0) {
+    lying = reading.needle
+    beside_eye = layout.place_of(lying.middle) - layout.heading(F64(lying.angle)) * 36.6
+    expect strokes(tab, beside_eye, 4, is_dark) > 0
+  }
+
+  expect strokes(tab, Place { x: 105.0, y: 655.0 }, 30, seen => seen.r > 140) >= 8
+  expect strokes(tab, Place { x: 105.0, y: 702.0 }, 30, seen => seen.a > 120) >= 8
+}
