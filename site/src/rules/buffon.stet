@@ -11,6 +11,11 @@ pub spec fn crossings_in(readings: [Reading], patch: Patch) -> Int {
   readings.sum(reading => if reading.needle.patch() == patch { reading.crossings } else { 0 })
 }
 
+// The patches that have no needles, each listed once.
+pub spec fn unknown(readings: [Reading]) -> [Patch] {
+  cloth.patches.filter(patch => needles_in(readings, patch) == 0)
+}
+
 // π/2 × area × crossings per needle ÷ a needle's 6 cm, rounded down.
 spec fn formula(area: Int, crossings: Int, needles: Int) -> Int {
   if needles == 0 { 0 } else { 355 * area * crossings / (226 * 600 * needles) }

@@ -28,7 +28,12 @@ pub fn Patch.top(self) -> Coordinate { row_seams[@row] }
 pub fn Patch.bottom(self) -> Coordinate { row_seams[@row + 1] }
 pub fn Patch.width(self) -> Int { @right() - @left() }
 pub fn Patch.height(self) -> Int { @bottom() - @top() }
-pub fn Patch.area(self) -> Int { @width() * @height() }
+
+pub fn Patch.area(self) -> Int {
+  claim result == (@right() - @left()) * (@bottom() - @top()) and result > 0
+
+  @width() * @height()
+}
 
 pub fn Patch.middle(self) -> Point {
   Point { x: (@left() + @right()) / 2, y: (@top() + @bottom()) / 2 }
@@ -57,12 +62,52 @@ pub fn patch_at(point: Point) -> Patch {
 claim patches.size == patch_count and patches.sum(patch => patch.area()) == width * height
 claim every patch: Patch { patches[patch.index()] == patch }
 
+// A patch weighs as much as the cloth that belongs to it, counted a point at a time.
+pub proof fn area_counts_its_points(patch: Patch) {
+  claim patch.area() == points_above(patch, height)
+}
+
+// How many of the cloth's points with a y under `bottom` belong to the patch.
+spec fn points_above(patch: Patch, bottom: Int) -> Int {
+  require 0 <= bottom <= height
+  claim result == patch.width() * (bottom.clamp(patch.top(), patch.bottom()) - patch.top())
+
+  if bottom == 0 {
+    0
+  } else {
+    points_above(patch, bottom - 1) + points_left_of(patch, width, bottom - 1)
+  }
+}
+
+// The same for those on one level line with an x under `right`.
+spec fn points_left_of(patch: Patch, right: Int, y: Coordinate) -> Int {
+  require 0 <= right <= width
+  claim result
+    == if patch.top() <= y < patch.bottom() {
+      right.clamp(patch.left(), patch.right()) - patch.left()
+    } else {
+      0
+    }
+
+  if right == 0 {
+    0
+  } else {
+    points_left_of(patch, right - 1, y) + Int(patch.has(Point { x: right - 1, y }))
+  }
+}
+
 // A rectangle of patches, given by any two of its opposite corners.
 pub data Block { start: Patch, end: Patch }
 
 pub const whole = Block { start: patches[0], end: patches[patch_count - 1] }
 
-pub fn Block.of(patch: Patch) -> Block { Block { start: patch, end: patch } }
+claim every patch: Patch { whole.has(patch) }
+
+pub fn Block.of(patch: Patch) -> Block {
+  claim every other: Patch { result.has(other) == (other == patch) }
+
+  Block { start: patch, end: patch }
+}
 
 pub fn Block.top_left(self) -> Patch {
   Patch { column: min(@start.column, @end.column), row: min(@start.row, @end.row) }
@@ -72,7 +117,15 @@ pub fn Block.bottom_right(self) -> Patch {
   Patch { column: max(@start.column, @end.column), row: max(@start.row, @end.row) }
 }
 
+spec fn is_between(first: Int, middle: Int, last: Int) -> Bool {
+  first <= middle <= last or last <= middle <= first
+}
+
 pub fn Block.has(self, patch: Patch) -> Bool {
+  claim result
+    == (is_between(@start.column, patch.column, @end.column)
+      and is_between(@start.row, patch.row, @end.row))
+
   (first, last) = (@top_left(), @bottom_right())
   first.column <= patch.column <= last.column and first.row <= patch.row <= last.row
 }

@@ -14,6 +14,9 @@ const half_pi_below = 226
 pub data Tally { needles: Int = 0, crossings: Int = 0 }
 
 pub fn tally(readings: [Reading], patch: Patch) -> Tally {
+  claim result.needles == buffon.needles_in(readings, patch)
+  claim result.crossings == buffon.crossings_in(readings, patch)
+
   Tally {
     needles: readings.count(reading => reading.needle.patch() == patch),
     crossings: readings.sum(reading => if reading.needle.patch() == patch {
@@ -56,6 +59,7 @@ pub fn length(readings: [Reading]) -> Int {
 }
 
 pub fn unknown_patches(readings: [Reading]) -> List<Patch> {
+  claim result == buffon.unknown(readings)
   claim every patch: Patch {
     result.has(patch) == (every reading in readings { reading.needle.patch() != patch })
   }

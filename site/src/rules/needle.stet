@@ -8,7 +8,11 @@ pub const length = 6 * centimeter
 // `is_aimed` says that the player chose its angle, and chance didn't.
 pub data Needle { middle: Point, angle: Angle, is_aimed: Bool = false } where cloth.covers(middle)
 
-pub fn Needle.patch(self) -> Patch { cloth.patch_at(@middle) }
+pub fn Needle.patch(self) -> Patch {
+  claim every patch: Patch { patch.has(@middle) == (patch == result) }
+
+  cloth.patch_at(@middle)
+}
 
 // From the eye to the tip.
 pub fn Needle.segment(self) -> Segment {
