@@ -65,6 +65,64 @@ pub proof fn crosses_either_way(piece: Segment, needle: Segment) {
   claim crosses(piece, needle) == crosses(Segment { from: piece.to, to: piece.from }, needle)
 }
 
+// A segment's two ends lie on it too.
+spec fn lies_on(point: Point, segment: Segment) -> Bool {
+  (from, to) = (segment.from, segment.to)
+  (point.x - from.x) * (to.y - from.y) == (point.y - from.y) * (to.x - from.x)
+    and (from.x <= point.x <= to.x or to.x <= point.x <= from.x)
+    and (from.y <= point.y <= to.y or to.y <= point.y <= from.y)
+}
+
+// The thread comes from `before` to a joint that's exactly on the needle, and goes on to `after`.
+// If it passes over, it's counted once. If it turns back, it's counted twice or not at all.
+pub proof fn joint_on_needle(before: Point, joint: Point, after: Point, needle: Segment) {
+  require lies_on(joint, needle)
+
+  spec count = Int(crosses(Segment { from: before, to: joint }, needle))
+    + Int(crosses(Segment { from: joint, to: after }, needle))
+  claim if passes_line_of(Segment { from: before, to: after }, needle) { count == 1 }
+  claim if not reaches_line_of(Segment { from: before, to: after }, needle) {
+    count == 0 or count == 2
+  }
+}
+
+// Splitting a straight piece in two never adds a crossing or loses one, even if the new joint is on
+// the needle. The joint divides the piece in the ratio of `behind` to `ahead`.
+pub proof fn joint_changes_no_count(
+  piece: Segment,
+  joint: Point,
+  behind: Int,
+  ahead: Int,
+  needle: Segment,
+) {
+  require behind > 0 and ahead > 0
+  require (joint.x - piece.from.x) * ahead == (piece.to.x - joint.x) * behind
+  require (joint.y - piece.from.y) * ahead == (piece.to.y - joint.y) * behind
+
+  spec first = Segment { ..piece, to: joint }
+  spec second = Segment { ..piece, from: joint }
+  claim Int(crosses(piece, needle)) == Int(crosses(first, needle)) + Int(crosses(second, needle))
+
+  // The needle's ends are on the same sides of both parts as they are of the whole piece.
+  same_sign(first.offset_of(needle.from), second.offset_of(needle.from), behind, ahead)
+  same_sign(first.offset_of(needle.to), second.offset_of(needle.to), behind, ahead)
+  prove piece.offset_of(needle.from) == first.offset_of(needle.from) + second.offset_of(needle.from)
+  prove piece.offset_of(needle.to) == first.offset_of(needle.to) + second.offset_of(needle.to)
+
+  // Both parts head the same way across the needle's line, so at most one changes sides.
+  same_sign(
+    needle.offset_of(joint) - needle.offset_of(piece.from),
+    needle.offset_of(piece.to) - needle.offset_of(joint),
+    behind,
+    ahead,
+  )
+}
+
+proof fn same_sign(first: Int, second: Int, behind: Int, ahead: Int) {
+  require behind > 0 and ahead > 0 and first * ahead == second * behind
+  claim (first > 0) == (second > 0) and (first < 0) == (second < 0)
+}
+
 // Where a piece that crosses the needle does so, from 0 at the needle's eye to 1 at its tip.
 pub fn crossing_place(piece: Segment, needle: Segment) -> F64 {
   (eye, tip) = (F64(piece.offset_of(needle.from)), F64(piece.offset_of(needle.to)))

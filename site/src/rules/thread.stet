@@ -10,8 +10,13 @@ pub const knot_radius = 4 * centimeter
 
 // A thread is a chain of short, straight pieces.
 pub type Thread { pub readonly pieces: List<Segment> }
+  // Each piece starts where the last one ended.
+  claim every i in 1..@pieces.size { @pieces[i].from == @pieces[i - 1].to }
 
 pub fn Thread.through(points: [Point]) -> Thread {
+  claim result.pieces.size == max(points.size - 1, 0)
+  claim every i, piece in result.pieces { piece.from == points[i] and piece.to == points[i + 1] }
+
   var pieces = List<Segment>()
   for i in 1..points.size { pieces.push(Segment { from: points[i - 1], to: points[i] }) }
   Thread { pieces }
@@ -26,10 +31,12 @@ pub fn Thread.crossings(self, needle: Needle) -> Size {
 
 // Where each crossing is, from 0 at the needle's eye to 1 at its tip.
 pub fn Thread.crossing_places(self, needle: Needle) -> List<F64> {
+  claim result.size == @crossings(needle)
+
   segment = needle.segment()
-  @pieces
-    .filter(piece => geometry.crosses(piece, segment))
-    .map(piece => geometry.crossing_place(piece, segment))
+  crossing = @pieces.filter(piece => geometry.crosses(piece, segment))
+  prove crossing.size == @pieces.count(piece => geometry.crosses(piece, segment))
+  crossing.map(piece => geometry.crossing_place(piece, segment))
 }
 
 pub fn Thread.length(self) -> Int { length_of(@pieces) }
