@@ -1,6 +1,7 @@
 import ./angle { Angle }
 import ./cloth { Patch }
 import ./geometry { Point, Segment, centimeter }
+import ./protractor { is_nearest }
 
 pub const length = 6 * centimeter
 
@@ -16,15 +17,32 @@ pub fn Needle.patch(self) -> Patch {
 
 // From the eye to the tip.
 pub fn Needle.segment(self) -> Segment {
-  radians = F64(@angle).to_radians()
-  (across, up) = (half_of(radians.cos()), half_of(radians.sin()))
+  claim never panics
+
+  // The tip is 3 cm from the middle along the angle, to the nearest tenth of a millimeter, and the
+  // eye is as far the other way.
+  claim is_nearest(result.to.x - @middle.x, 300, protractor.arrows[@angle].across)
+  claim is_nearest(@middle.y - result.to.y, 300, protractor.arrows[@angle].up)
+  claim result.from.x + result.to.x == 2 * @middle.x
+    and result.from.y + result.to.y == 2 * @middle.y
+
+  (across, up) = to_tip[@angle]
   Segment {
     from: Point { x: @middle.x - across, y: @middle.y + up },
     to: Point { x: @middle.x + across, y: @middle.y - up },
   }
 }
 
-fn half_of(share: F64) -> Int {
+// The way from a needle's middle to its tip, for each angle. The build works these out, so no count
+// depends on how a browser rounds a sine.
+const to_tip: List<(Half, Half)> = List.filled_by(180, degrees => {
+  radians = F64(degrees).to_radians()
+  (half_of(radians.cos()), half_of(radians.sin()))
+})
+
+type Half = Int where -length / 2 <= it <= length / 2
+
+fn half_of(share: F64) -> Half {
   (share * F64(length / 2)).round().to_int_clamped(-length / 2, length / 2)
 }
 
