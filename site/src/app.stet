@@ -3,12 +3,20 @@ import widgets/tooltips { Tooltips }
 import ./drawing/lettering { Ink, Lettering }
 import ./game
 import ./hand
+import ./rules/puzzle
+import ./rules/round
 import ./views/guessing { Guessing }
 import ./views/masthead { Masthead }
 import ./views/notebook { Notebook }
 import ./views/results { Results, Unwinding }
 import ./views/scattering { Scattering }
 import ./views/worktable { Worktable }
+
+// No view, handler or task can peek. A thread is laid only into a round, which is cut, or has
+// needles thrown at it, only as the player's own move.
+claim never uses puzzle.Puzzle.thread except [round.Round.new]
+claim never uses round.Round.cut except [game.cut]
+claim never uses round.Round.scatter except [game.scatter]
 
 with Lettering = Ink {}
 

@@ -22,6 +22,8 @@ pub type Round {
   pub readonly guess: Guess?,
   thread: Thread,
 }
+  // The thread is the puzzle's own, from start to finish.
+  claim @thread == @puzzle.thread()
   // Every needle reports the exact number of times that the thread crosses it.
   claim every reading in @readings { reading.crossings == @thread.crossings(reading.needle) }
   // Every needle is either on the cloth or still to be thrown.
@@ -30,6 +32,7 @@ pub type Round {
 
 pub fn Round.new(puzzle: Puzzle) -> Round {
   claim result.puzzle == puzzle and result.readings.is_empty() and result.guess is none
+  claim result.thread == puzzle.thread() and result.handfuls_left == puzzle.kind.handfuls
   claim is_even(result.readings)
 
   Round {
@@ -82,6 +85,12 @@ pub fn Round.cut(edit self, guess: Guess) -> Bool {
 
 pub fn Round.uncovered(self) -> Thread? {
   claim (result is none) == (@guess is none)
+
+  // What's uncovered is the puzzle's thread, and the one that every needle counted.
+  claim if result is some(laid) {
+    laid == @puzzle.thread()
+      and every reading in @readings { reading.crossings == laid.crossings(reading.needle) }
+  }
 
   if @guess is none { none } else { @thread }
 }
