@@ -27,6 +27,11 @@ pub spec fn share(readings: [Reading], patch: Patch) -> Int {
 
 pub spec fn total(readings: [Reading]) -> Int { cloth.patches.sum(patch => share(readings, patch)) }
 
+// The same formula over the whole cloth, as though it didn't matter where the needles fell.
+pub spec fn plain_average(readings: [Reading]) -> Int {
+  formula(7200 * 4800, readings.sum(reading => reading.crossings), readings.size)
+}
+
 // However many needles are heaped on other patches, a patch's share stays as it was.
 pub proof fn heaping_elsewhere_changes_nothing(before: [Reading], heap: [Reading], patch: Patch) {
   require every reading in heap { reading.needle.patch() != patch }

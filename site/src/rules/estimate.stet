@@ -70,6 +70,9 @@ pub fn unknown_patches(readings: [Reading]) -> List<Patch> {
 // What a careless surveyor would get, by averaging all the needles wherever they fell. It's only
 // shown at the end, for comparison.
 pub fn unweighted_length(readings: [Reading]) -> Int? {
+  claim (result is none) == readings.is_empty()
+  claim (result else 0) == buffon.plain_average(readings)
+
   all = Tally { needles: readings.size, crossings: readings.sum(reading => reading.crossings) }
   all.length_over(cloth.width * cloth.height)
 }

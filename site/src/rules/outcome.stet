@@ -1,5 +1,7 @@
 // All that can be seen once the ribbon has been cut.
+import ./buffon
 import ./caution
+import ./cloth
 import ./estimate
 import ./needle { Reading }
 import ./round { Guess, Round }
@@ -23,6 +25,31 @@ pub data Outcome {
 }
 
 pub fn Outcome.of(played: Round) -> Outcome? {
+  spec readings = played.readings
+  spec thin_patches = cloth.patches.filter(patch => caution.is_thin(readings, patch))
+  claim (result is none) == (played.guess is none)
+  claim if result is some(ending) {
+    ending.thread == played.puzzle.thread()
+      and ending.truth == Truth.of(ending.thread)
+      and ending.guess == played.guess
+  }
+
+  // Every needle is shown again, with a dot for each crossing that it counted.
+  claim if result is some(ending) {
+    ending.needles.size == readings.size and every i, crossed in ending.needles {
+      crossed.reading == readings[i] and crossed.places.size == readings[i].crossings
+    }
+  }
+
+  // "Looking back" adds up the very patches that the notebook called unknown, or thin.
+  claim if result is some(ending) {
+    ending.unseen == buffon.unknown(readings).sum(patch => ending.thread.length_in(patch))
+      and ending.thin_said == thin_patches.sum(patch => buffon.share(readings, patch))
+      and ending.thin_held == thin_patches.sum(patch => ending.thread.length_in(patch))
+      and (ending.unweighted is none) == readings.is_empty()
+      and (ending.unweighted else 0) == buffon.plain_average(readings)
+  }
+
   laid = try played.uncovered()
   thin = caution.thin_patches(played.readings)
   Outcome {
@@ -34,7 +61,9 @@ pub fn Outcome.of(played: Round) -> Outcome? {
       places: laid.crossing_places(reading.needle),
     }),
     unseen: estimate.unknown_patches(played.readings).sum(patch => laid.length_in(patch)),
-    thin_said: thin.filter_map(patch => estimate.length_in(played.readings, patch)).sum(),
+    thin_said: thin.sum(
+      patch => estimate.length_in(played.readings, patch) else panic("a thin patch has needles")
+    ),
     thin_held: thin.sum(patch => laid.length_in(patch)),
     unweighted: estimate.unweighted_length(played.readings),
   }
