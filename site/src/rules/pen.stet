@@ -22,6 +22,10 @@ const cloth_size = Spot { x: F64(cloth.width / centimeter), y: F64(cloth.height 
 // needle would be crossed too seldom, and every estimate would come out short.
 pub const hem = needle.length / 2
 
+pub spec fn is_inside_hem(point: Point) -> Bool {
+  300 <= point.x <= cloth.width - 300 and 300 <= point.y <= cloth.height - 300
+}
+
 pub type Pen {
   rng: Rng,
   at: Spot,
@@ -29,6 +33,7 @@ pub type Pen {
   bend: F64 = 0.0,
   pub readonly points: List<Point> = [],
 }
+  claim every point in @points { is_inside_hem(point) }
 
 pub fn Pen.new(take rng: Rng) -> Pen { Pen { rng, at: cloth_size / 2.0, heading: 0.0 } }
 
@@ -129,7 +134,7 @@ fn Pen.step(edit self, turn: F64) {
   @heading += @bend
   ahead = @at + Spot { x: @heading.cos(), y: @heading.sin() } * step_length
   @at = kept_inside(ahead, F64(hem) / F64(centimeter))
-  @points.push(Point { x: to_units(@at.x), y: to_units(@at.y) })
+  @points.push(Point { x: to_units(@at.x, cloth.width), y: to_units(@at.y, cloth.height) })
 }
 
 fn kept_inside(spot: Spot, margin: F64) -> Spot {
@@ -139,4 +144,6 @@ fn kept_inside(spot: Spot, margin: F64) -> Spot {
   }
 }
 
-fn to_units(centimeters: F64) -> Int { (centimeters * F64(centimeter)).round().to_int_clamped() }
+fn to_units(centimeters: F64, edge: Int) -> Int {
+  (centimeters * F64(centimeter)).round().to_int_clamped(hem, edge - hem)
+}

@@ -1,7 +1,7 @@
 // The kinds of tangle. Each sets its own trap for a careless sample.
 import random
 import ./round { tape_length }
-import ./pen { Pen, Spot }
+import ./pen { Pen, Spot, is_inside_hem }
 import ./thread { Thread }
 
 pub table Kind | title: Str       | handfuls: Int | hint: Str {
@@ -26,7 +26,14 @@ pub fn Puzzle.luck(self) -> u32 { u32((Int(@kind) + 1) * (highest_number + 1) + 
 const least_grain = 0.27
 const most_tries = 20
 
+// All of the thread is under the patches, and half a needle or more from the cloth's edge.
+spec fn keeps_to_hem(laid: Thread) -> Bool {
+  every piece in laid.pieces { is_inside_hem(piece.from) and is_inside_hem(piece.to) }
+}
+
 pub fn Puzzle.thread(self) -> Thread {
+  claim keeps_to_hem(result)
+
   var pen = Pen(random.stream(@number, Int(@kind)))
   var laid = lay(edit pen, @kind)
   for _ in 1..most_tries {
@@ -38,6 +45,8 @@ pub fn Puzzle.thread(self) -> Thread {
 }
 
 fn lay(edit pen: Pen, kind: Kind) -> Thread {
+  claim keeps_to_hem(result)
+
   pen.start_again()
   grain = pen.between(0.0, 180.0)
 

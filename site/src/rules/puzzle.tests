@@ -1,13 +1,13 @@
 import ./cloth
 import ./geometry { Point, meter }
 
-fn is_inside_hem(point: Point) -> Bool {
+fn is_clear_of_edge(point: Point) -> Bool {
   pen.hem <= point.x <= cloth.width - pen.hem and pen.hem <= point.y <= cloth.height - pen.hem
 }
 
 test "every thread is fair to play" {
   laid = Puzzle { kind: each(Kind.all), number: each(1, 2, 3, 4, 5, 777, highest_number) }.thread()
-  expect laid.pieces.all(piece => is_inside_hem(piece.from) and is_inside_hem(piece.to))
+  expect laid.pieces.all(piece => is_clear_of_edge(piece.from) and is_clear_of_edge(piece.to))
   expect 7 * meter < laid.length() < 25 * meter
   expect laid.grain().strength() >= 0.27
 }
