@@ -28,16 +28,29 @@ fn Ending.is_cautioned(self) -> Bool {
   not (@survey.unknown.is_empty() and @survey.thin.is_empty() and @survey.lopsided.is_empty())
 }
 
+fn Ending.of(played: Round) -> Ending {
+  Ending { survey: Survey.of(played.readings), true_length: played.puzzle.thread().length() }
+}
+
+fn average_percent_off(endings: [Ending]) -> F64 {
+  100.0 * math.sum_of(endings, it => F64(it.error()) / F64(it.true_length)) / F64(endings.size)
+}
+
+fn scattered_all_over(chosen: Puzzle, times: Int) -> Round {
+  var played = Round(chosen)
+  for _ in 0..times { _ = played.scatter(cloth.whole, :any_way) }
+  played
+}
+
 // Scatters all over, and then spends a handful on each of the brightest patches until none is left.
 fn play(chosen: Puzzle, times_all_over: Int, brightness: Brightness) -> Ending {
-  var played = Round(chosen)
-  for _ in 0..times_all_over { _ = played.scatter(cloth.whole, :any_way) }
+  var played = scattered_all_over(chosen, times_all_over)
   brightest_first = cloth.patches.sorted_by(patch => -glow(played.readings, patch, brightness))
   for patch in brightest_first[..played.handfuls_left] {
     _ = played.scatter(Block.of(patch), :any_way)
   }
 
-  Ending { survey: Survey.of(played.readings), true_length: chosen.thread().length() }
+  Ending.of(played)
 }
 
 fn times_asked_for(hint: Str) -> Int {
@@ -76,7 +89,42 @@ test "each way of playing does as well as the table in README.md says" {
     (Kind.skein, 2, -26.0, 35),
   )
   endings = List.filled_by(300, i => play(Puzzle { kind, number: i + 1 }, times, :average))
-  average_error = math.sum_of(endings, it => F64(it.error()) / F64(it.true_length)) / 300.0
-  expect (100.0 * average_error).is_near(percent_off, 0.5)
+  expect average_percent_off(endings).is_near(percent_off, 0.5)
   expect endings.count(it => it.is_within_margin()) == within_margin
+}
+
+test "scattering only all over does as well as README.md says, on every kind of thread" {
+  set_time_limit(4m)
+  (kind, times, within_margin) = each(
+    (Kind.skein, 2, 151),
+    (Kind.skein, 10, 255),
+    (Kind.combed, 12, 254),
+    (Kind.corner, 10, 259),
+    (Kind.decoys, 10, 253),
+    (Kind.crossed, 10, 248),
+  )
+  endings =
+    List.filled_by(300, i => Ending.of(scattered_all_over(Puzzle { kind, number: i + 1 }, times)))
+  expect average_percent_off(endings).abs() < 3.0
+  expect endings.count(it => it.is_within_margin()) == within_margin
+}
+
+// Of the blocks of six patches, whatever their shape, the one whose needles have most crossings.
+fn brightest_six(readings: [Reading]) -> Block {
+  blocks = cloth.patches.flat_map(start => cloth.patches.map(end => Block { start, end }))
+  sixes = blocks.filter(it => it.start == it.top_left() and it.patches().size == 6)
+  sixes.sorted_by(it => -it.patches().sum(patch => estimate.tally(readings, patch).crossings))[0]
+}
+
+test "two scatters all over and a drag across the brightest six come out 11% short, uncautioned" {
+  set_time_limit(4m)
+  endings = List.filled_by(300, i => {
+    var played = scattered_all_over(Puzzle { kind: :skein, number: i + 1 }, 2)
+    _ = played.scatter(brightest_six(played.readings), :any_way)
+    Ending.of(played)
+  })
+
+  expect average_percent_off(endings).is_near(-11.0, 0.5)
+  expect endings.count(it => it.is_within_margin()) == 173
+  expect not endings.any(it => it.is_cautioned())
 }
