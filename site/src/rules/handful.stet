@@ -22,6 +22,7 @@ pub fn scatter(block: Block, fall: Fall, earlier: [Reading], luck: u32) -> List<
     every needle in result { needle.angle == chosen }
   }
 
+  claim every needle in result { needle.is_aimed == (fall != :any_way) }
   claim if block == cloth.whole { evenness.is_fewest_first(result, earlier) }
 
   var rng = random.stream(luck, cloth.patch_count + earlier.size)

@@ -58,6 +58,12 @@ pub fn Round.scatter(edit self, block: Block, fall: Fall) -> Bool {
     every i in old @readings.size..@readings.size { @readings[i].needle.angle == chosen }
   }
 
+  claim every i in old @readings.size..@readings.size {
+    @readings[i].needle.is_aimed == (fall != :any_way)
+  }
+
+  claim if result { @readings.size == old @readings.size + 12 }
+  claim if result { @last_handful() == @readings[old @readings.size..] }
   claim if block == cloth.whole and is_even(old @readings) { is_even(@readings) }
   claim identical(@thread, old @thread) and @puzzle == old @puzzle and @guess == old @guess
 

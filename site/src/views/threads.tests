@@ -21,6 +21,19 @@ test "the best score is kept through a reload, and a worse one doesn't replace i
   expect best_scores(tab)[0] == "Best 65"
 }
 
+test "rounds that overlap in three tabs keep the best score of each kind" {
+  set_time_limit(2m)
+  (better, worse, other_kind) = (open_game(), open_game(), open_game(kind: :combed))
+  guess(better, 157, 170, "C3")
+  guess(other_kind, 140, 170, "C3")
+  guess(worse, 140, 170, "C3")
+  other_kind.click("Skip to the result")
+  (points, _) = text_of(other_kind, "#score").cut(' ')
+  for tab in [better, worse, other_kind] {
+    expect best_scores(tab)[..3] == ["Best 65", "Best {points}", "Not tried"]
+  }
+}
+
 test "choosing a thread mid-round warns first, and then starts afresh" {
   tab = open_game()
   throw(tab, "A1", "A1")
