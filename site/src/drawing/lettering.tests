@@ -133,6 +133,8 @@ test "a needle that's still in the air has no count, and its patch is still unkn
   throw(tab, "A1", "F2")
   wait(200ms)
   expect counts().is_empty() and texts_with("?").size == 24
+  written = labels()
+  expect cloth.patches.all(place => verdicts(written, place) == ["?"])
   wait(400ms)
   expect 0 < counts().size < 12 and counts().size + texts_with("?").size == 24
   wait(1s)
