@@ -106,8 +106,11 @@ pub proof fn joint_changes_no_count(
   // The needle's ends are on the same sides of both parts as they are of the whole piece.
   same_sign(first.offset_of(needle.from), second.offset_of(needle.from), behind, ahead)
   same_sign(first.offset_of(needle.to), second.offset_of(needle.to), behind, ahead)
-  prove piece.offset_of(needle.from) == first.offset_of(needle.from) + second.offset_of(needle.from)
-  prove piece.offset_of(needle.to) == first.offset_of(needle.to) + second.offset_of(needle.to)
+
+  // An end's offset from the whole piece is the sum of its offsets from the parts.
+  prove every end in [needle.from, needle.to] {
+    piece.offset_of(end) == first.offset_of(end) + second.offset_of(end)
+  }
 
   // Both parts head the same way across the needle's line, so at most one changes sides.
   same_sign(
