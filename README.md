@@ -18,6 +18,7 @@ keeps your best scores, but not a round that's half played.
     stet run --watch    # serves it at http://127.0.0.1:8080, and needs Node 22.15 or later
     stet test           # the page's tests need Chromium
     stet prove
+    stet test --optimized slow/every_thread.tests   # lays every thread, in about 3 minutes
     stet release        # writes the site to site/dist
 
 It's written in Stet, whose pages are experimental. It has only been tried in Chromium.
@@ -28,25 +29,31 @@ It's written in Stet, whose pages are experimental. It has only been tried in Ch
 millimeter, and the thread is a chain of straight pieces.
 
 - Proved: a needle's number is the count of the pieces that cross it. Every piece that passes over
-  the needle is counted, and none that misses it.
-- Only tested: a joint that falls exactly on a needle, and turning a needle's angle into its two
-  ends. A joint counts as being a hair to one side, so thread that passes over there is counted
-  once, and thread that touches and turns back is counted twice or not at all.
+  the needle is counted, and none that misses it. The needle's ends are 3 cm from its middle along
+  its angle, to the nearest tenth of a millimeter.
+- Proved, for a joint that falls exactly on a needle: thread that passes over there is counted once,
+  and thread that touches and turns back is counted twice or not at all. Splitting a straight piece
+  in two never changes a count.
+- Only tested: thread that runs along a needle before it leaves, and that the count is what's
+  painted on the needle. Where two numbers overlap, the higher is on top.
 
 **The estimate weights regions by their area, so heavy sampling doesn't inflate it.** The regions
 are the cloth's 24 patches, which differ in size.
 
-- Proved: the patches cover the cloth without overlapping. The estimate is the sum, over the patches
-  that have needles, of π/2 × area × crossings per needle ÷ the needle's length. Needles in one patch
-  never change another's share. More needles in a known patch can't raise the total, unless they're
-  crossed more often than the ones that were there.
-- Only tested: each patch's area, that needles land evenly within a patch, and how near the estimate
-  comes to the true length, which depends on the play (see "How far to trust the length").
+- Proved: the patches cover the cloth without overlapping, and a patch's area is the number of the
+  cloth's points that belong to it. The estimate is the sum, over the patches that have needles, of
+  π/2 × area × crossings per needle ÷ the needle's length. Needles in one patch never change
+  another's share. More needles in a known patch can't raise the total, unless they're crossed more
+  often than the ones that were there.
+- Only tested: that the cloth, the tape, the notebook and the ledger show those figures, that
+  needles land evenly within a patch, and how near the estimate comes to the true length, which
+  depends on the play (see "How far to trust the length").
 
 **Regions without needles are shown as unknown.** They keep their "?", and the total says that it
 leaves them out.
 
-- Proved: a patch has no estimate, and is listed as unknown, exactly when it has no needles.
+- Proved: a patch has no estimate exactly when it has no needles. The survey that the page is given
+  lists just those patches as unknown, each once.
 - Only tested: that the cloth, the notebook and the ledger show it so.
 
 **The notebook cautions of thin patches.** A patch is thin when it has 1 to 3 needles, aimed or not,
@@ -55,21 +62,44 @@ their number, and after the cut, "Looking back" gives what they said and what th
 
 - Proved: the patches that are listed as thin are exactly those. Scattering only all over never
   makes a patch thin.
-- Only tested: that the notebook shows the caution and its number, and the line in "Looking back".
+- Only tested: that the notebook shows the caution and its number.
+
+**The thread is hidden until the cut, and is then the one that the needles counted.**
+
+- Proved: a round gives out its thread only after the cut. That's the puzzle's own thread, and every
+  needle's number is its count of it.
+- Checked by the compiler: no view, handler or task can lay a puzzle's thread except into a round,
+  or cut a round or throw at one except through the player's moves in game.stet.
+- Only tested: that those moves act on the round that's shown. round.stet holds the thread, so a new
+  function there could give it out. Nothing stops a player who works it out from the puzzle's number.
 
 **A round is fair.**
 
 - Proved: a handful has 12 needles, their middles land in the chosen patches, and aimed needles all
-  have the chosen angle. You get no more handfuls than the puzzle allows. A round gives out its
-  thread only after the cut, and then takes no more needles or guesses. A score is from 0 to 100,
-  and a smaller error never earns fewer points.
-- Only tested: laying the threads, measuring their true length, grain and knot, and working out a
-  guess's errors.
+  have the chosen angle. You get no more handfuls than the puzzle allows, and after the cut a round
+  takes no more needles or guesses. Every thread is an unbroken chain that stays at least half a
+  needle from the cloth's edge.
+- Only tested: that a thread fits the tape and has a grain to find. The usual tests try 42 threads,
+  and the one in slow/ tries all 599,994.
 
-The proofs are about calls that return, and don't rule out a panic. The estimate of the grain, the ±
-margin (one standard error) and everything on the page are only tested. The tests read the canvas
-back by its colors, so they don't check the digits that are painted on it, and they don't hear the
-sound.
+**The result is true to the thread.**
+
+- Proved: a guess's errors are the nearest whole percent, degree and centimeter to how far it is
+  from the measured length, grain and knot. The score is the sum of their points, from 0 to 100, and
+  is 100 exactly when they're at most 2%, 5° and 2 cm. A guess that's no further off in any of the
+  three never scores less.
+- Proved: each needle has as many dots as it counted crossings. The figures for "Looking back" add
+  up just the unknown patches, and just the thin ones, and what the thin ones said is their share of
+  the estimate. Its plain average is the estimate's formula over the whole cloth.
+- Only tested: measuring the thread's length, grain and knot, and how much of it each patch holds,
+  which are compared with slow, plain versions. Where the dots go, and how many points each part is
+  worth, are only tested too.
+
+The proofs are about calls that return, and don't rule out a panic. They stop at the values that the
+views and the canvas are given. The estimate of the grain, the ± margin (one standard error), the
+caution of needles that point one way, and everything on the page are only tested. The tests read
+the canvas's words and numbers as they're handed to the browser, and then look for their ink in the
+picture, where they can only tell a 0 from a 1. They don't hear the sound.
 
 ## How far to trust the length
 
@@ -93,7 +123,8 @@ length within the ± in at least six rounds of ten. A test plays these on Nos. 1
 | Loose skein | 2 | 10 brightest patches | 26% short | 35 of 300 |
 
 The caution of thin patches catches the last two, but not every such play. Two scatters all over and
-one drag across the brightest block of six leave no patch thin, and measured 11% short on average.
+one drag across the brightest block of six, of any shape, get no caution. Yet on the same 300 they
+come out 11% short on average, and are within the ± in 173. A test plays that too.
 
 ## Choices that the brief left open
 
@@ -103,13 +134,14 @@ one drag across the brightest block of six leave no patch thin, and measured 11%
 - Aimed needles go into the same formula as random ones, so combed thread does fool them. The
   notebook warns when a patch's needles mostly point one way.
 - The grain is the thread's average direction. The densest knot is the circle, 8 cm across, that
-  holds the most thread.
+  holds the most thread, of those whose middles are on whole centimeters.
 
 ## The code
 
 In site/src, rules/ has the rules and their claims, with no vars or views. Start with round.stet,
-estimate.stet and buffon.stet. drawing/ paints the canvas from plain values, game.stet has the
-state, hand.stet and keys.stet have the input, and views/ has the rest of the page.
+estimate.stet and buffon.stet. drawing/ paints the canvas from plain values, and writes on it through
+the port in lettering.stet. game.stet has the state, hand.stet and keys.stet have the input, and
+views/ has the rest of the page. The rules against peeking are in app.stet and package.stet.
 
 The page uses Stet's look, icons, dialog, toasts, tooltips and data table. It leaves
 widgets/shortcuts, because its only keys move a cursor on the focused canvas, and aren't commands
