@@ -15,11 +15,11 @@ for each patch, and after a round you can copy a link that gives a friend the sa
 keyboard, the arrows aim or move the pin, Shift widens the aim, and Enter scatters. The browser
 keeps your best scores, but not a round that's half played.
 
-    stet run --watch    # serves it at http://127.0.0.1:8080, and needs Node 22.15 or later
-    stet test           # the page's tests need Chromium
+    stet run --watch      # serves it at http://127.0.0.1:8080, and needs Node 22.15 or later
+    stet test             # the page's tests need Chromium
     stet prove
-    stet test --optimized slow/every_thread.tests   # lays every thread, in about 3 minutes
-    stet release        # writes the site to site/dist
+    slow/every_thread.sh  # lays every thread, in about 3 minutes
+    stet release          # writes the site to site/dist
 
 It's written in Stet, whose pages are experimental. It has only been tried in Chromium.
 

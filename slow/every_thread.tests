@@ -1,19 +1,0 @@
-// Lays every thread that a player can get. Laying gives up after some tries, so only this shows
-// that none is left too long for the tape, or without a grain. It takes about three minutes on four
-// cores:
-//
-//     stet test --optimized slow/every_thread.tests
-import ../site/src/rules/geometry { meter }
-import ../site/src/rules/puzzle { Kind, Puzzle }
-
-test "every thread fits the tape, and has a grain to find" {
-  set_time_limit(30m)
-  (kind, last_digit) = (each(Kind.all), each(0..10))
-  numbers = List.filled_by(puzzle.highest_number, i => i + 1).filter(it => it % 10 == last_digit)
-  unfair = numbers.filter(number => {
-    laid = Puzzle { kind, number }.thread()
-    not (7 * meter < laid.length() < 25 * meter and laid.grain().strength() >= 0.27)
-  })
-
-  expect unfair == []
-}
