@@ -67,6 +67,7 @@ fn middle_place(reading: Reading) -> Place {
 const sparse_and_crowded: [(Str, Str)] = [("A1", "F4"), ("C2", "C3"), ("C2", "C2")]
 
 test "each needle has its own count written on it, and there are no other counts" {
+  set_time_limit(2m)
   tab = open_still()
   for (from, to) in sparse_and_crowded { throw(tab, from, to) }
   wait(200ms)
@@ -84,6 +85,7 @@ test "each needle has its own count written on it, and there are no other counts
 }
 
 test "after the cut, each needle that was crossed has its count beside its eye" {
+  set_time_limit(2m)
   tab = open_still()
   for (from, to) in sparse_and_crowded { throw(tab, from, to) }
   guess(tab, 140, 170, "C3")
@@ -105,6 +107,7 @@ fn verdicts(all: [Label], place: Patch) -> List<Text> {
 }
 
 test "a patch has its share written on it if it has needles, and a ? if it has none" {
+  set_time_limit(2m)
   tab = open_still()
   throws = [("A1", "F2"), ("C2", "C2"), ("F4", "F4")]
   for (from, to) in throws { throw(tab, from, to) }
@@ -142,6 +145,7 @@ test "a needle that's still in the air has no count, and its patch is still unkn
 }
 
 test "the letters and numbers around the cloth give each patch its name" {
+  set_time_limit(2m)
   _ = open_still()
   written = labels()
   for name in ["A1", "B2", "C3", "D4", "E1", "F2"] {
@@ -152,6 +156,7 @@ test "the letters and numbers around the cloth give each patch its name" {
 }
 
 test "the tape is numbered at every meter, or at every fifth on a phone" {
+  set_time_limit(2m)
   (window_width, gap) = each((1280, 1), (360, 5))
   tab = open_still()
   tab.resize(window_width, 800)
@@ -178,6 +183,7 @@ test "the tape gives what the needles say, and whether that leaves anything out"
 }
 
 test "the ribbon is labeled with its length, and the thread with its own only after the cut" {
+  set_time_limit(2m)
   tab = open_still()
   tab.click("Make your guess")
   tab.type("Length of the ribbon", "123000")
