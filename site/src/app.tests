@@ -32,3 +32,16 @@ test "random clicks and keys never break the page" {
   if each(false, true) { guess(tab, 140, 170, "C3") }
   tab.run_random_steps(40)
 }
+
+test "on a phone that's held sideways, a swipe at the edge scrolls to the buttons" {
+  tab = open_game()
+  tab.resize(844, 390)
+  tab.reload()
+  wait(300ms)
+  (page, scrolled) = (css(".page"), -tab.bounding_box(css(".page")).y)
+  tab.finger_down(page, 40.0, scrolled + 380.0)
+  tab.finger_move(page, 40.0, scrolled + 10.0)
+  tab.finger_up()
+  expect playing.text_of(tab, "#handfuls") == "12 handfuls left"
+  expect tab.bounding_box("Scatter all over").y < 350.0
+}
