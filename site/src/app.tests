@@ -45,3 +45,20 @@ test "on a phone that's held sideways, a swipe at the edge scrolls to the button
   expect playing.text_of(tab, "#handfuls") == "12 handfuls left"
   expect tab.bounding_box("Scatter all over").y < 350.0
 }
+
+// The picture takes every touch, so the page can only be scrolled from somewhere else.
+test "in a window of any size, the picture leaves a finger's breadth to scroll by" {
+  set_time_limit(2m)
+  tab = open_game()
+  var filled = List<(Int, Int)>()
+  for width in [320, 390, 568, 667, 768, 844, 895, 896, 1024, 1280] {
+    for height in [260, 320, 390, 500, 640, 800, 1024] {
+      tab.resize(width, height)
+      picture = tab.bounding_box(canvas)
+      spare = max(F64(width) - picture.width, F64(height) - picture.height)
+      if spare < 44.0 { filled.push((width, height)) }
+    }
+  }
+
+  expect filled == []
+}
