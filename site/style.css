@@ -202,7 +202,8 @@ dialog.paper { width: min(44rem, 100vw - 1rem); max-width: none; background: var
 .threads .note { grid-column: 1 / -1; }
 
 @media (width < 56rem) {
-  .worktable { position: relative; }
+  /* The picture takes every touch, so it has to leave some of the window to scroll by. */
+  .worktable { position: relative; width: min(100%, (100svh - 3rem) * 820 / 720); margin-inline: auto; }
   .sheet { margin: 0.25rem 0.5rem; }
   .page { padding-inline: 0; }
   .masthead { padding-inline: 0.75rem 0.25rem; }
