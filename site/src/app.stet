@@ -1,5 +1,7 @@
+import browser
 import widgets/toasts { ToastList }
 import widgets/tooltips { Tooltips }
+import ./double_click
 import ./drawing/lettering { Ink, Lettering }
 import ./game
 import ./hand
@@ -21,7 +23,11 @@ claim never uses round.Round.scatter except [game.scatter]
 with Lettering = Ink {}
 
 view Page() {
-  <div class="page dark" on.keydown.escape={hand.let_go()}>
+  <div
+    class="page dark"
+    on.keydown.escape={hand.let_go()}
+    on.mount={double_click.ignore_strays(element)}
+  >
     <Masthead/>
     <main>
       <div class="worktable"><Worktable/></div>

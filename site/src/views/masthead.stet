@@ -6,11 +6,11 @@ import ./help { Help }
 import ./ledger { Ledger }
 import ./threads { Threads }
 
-type Opened = nothing | threads | ledger | help
+pub type Opened = nothing | threads | ledger | help
+
+pub var opened = Opened.nothing
 
 pub view Masthead() {
-  var opened = Opened.nothing
-
   <header class="masthead">
     <h1>"Needles on a Hidden Thread"</h1>
     <button class="ghost" aria-label="Threads" on.click={@opened = :threads}>
