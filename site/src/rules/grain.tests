@@ -11,6 +11,16 @@ test "the grain is the direction in which needles are crossed least" {
   expect sectors(readings).map(it => it.rate) == [none, some(0.0), none, some(1.5), none, some(1.5)]
 }
 
+test "needles that are aimed halfway between two bars count in both" {
+  readings = [
+    reading("B2", 0, angle: 45),
+    reading("B2", 3, angle: 105),
+    reading("B2", 3, angle: 165),
+  ]
+  expect direction(readings) == 45
+  expect sectors(readings).filter_map(it => it.rate) == [1.5, 0.0, 0.0, 1.5, 1.5, 1.5]
+}
+
 test "the grain is unknown with too few directions, or with no difference between them" {
   expect direction([]) is none
   expect direction([reading("B2", 0, angle: 0), reading("B2", 5, angle: 90)]) is none
