@@ -21,6 +21,19 @@ test "needles that are aimed halfway between two bars count in both" {
   expect sectors(readings).filter_map(it => it.rate) == [1.5, 0.0, 0.0, 1.5, 1.5, 1.5]
 }
 
+fn mirrored(angle: Angle) -> Angle { (180 - angle) % 180 }
+
+test "the bars lean neither way, so mirrored needles give mirrored bars" (
+  others: List<(Angle, u8)>,
+) {
+  thrown = others + [(each(0..12) * 15, u8(1))]
+  bars = sectors(thrown.map(((angle, count)) => reading("B2", count, angle: angle)))
+  in_mirror = sectors(thrown.map(((angle, count)) => reading("B2", count, angle: mirrored(angle))))
+  for bar in bars {
+    expect in_mirror.has(Sector { angle: mirrored(bar.angle), rate: bar.rate })
+  }
+}
+
 test "the grain is unknown with too few directions, or with no difference between them" {
   expect direction([]) is none
   expect direction([reading("B2", 0, angle: 0), reading("B2", 5, angle: 90)]) is none
