@@ -63,7 +63,8 @@ pub data Sector { key angle: Angle, rate: F64? }
 pub fn sectors(readings: [Reading]) -> List<Sector> {
   all = contrasts(readings)
   List.filled_by(180 / sector_width, i => {
-    near = all.filter(it => (it.angle + sector_width / 2) % 180 / sector_width == i)
+    // A needle can be aimed exactly halfway between two sectors, and then counts in both.
+    near = all.filter(it => angle.between(it.angle, i * sector_width) <= sector_width / 2)
     weight = math.sum_of(near, it => it.weight)
     excess = math.sum_of(near, it => it.weight * it.excess)
     Sector {
