@@ -1,4 +1,4 @@
-import test_tabs { BrowserTab, css, wait }
+import test_tabs { BrowserTab, css, role, wait }
 import ../drawing/layout { Place }
 import ../playing { color, open_game, text_of, throw }
 import ../rules/handful { Fall }
@@ -81,5 +81,16 @@ test "needles that point one way get a warning, and three directions give the gr
   rates = survey.sectors.filter_map(sector => sector.rate)
   for i in 1..3 {
     expect (heights[i] / heights[0]).is_near(rates[i] / rates[0], 0.06)
+  }
+}
+
+test "the keyboard can reach each bar, to see its figure" {
+  tab = open_game()
+  playing.scatter_all_over(tab, 5)
+  tab.focus("Make your guess")
+  for place in 1..=6 {
+    tab.press("tab")
+    wait(500ms)
+    expect tab.texts(role(:tooltip)) == [tab.name_of(css(".bars > :nth-child({place})"))]
   }
 }
