@@ -35,3 +35,21 @@ test "the arrows move the pin, which stays on the cloth" {
   tab.press_in("Cut the ribbon", "enter")
   expect tab.is_focused("Skip to the result")
 }
+
+test "at every stage and in every dialog, whatever has a tooltip can take the focus" {
+  tab = open_game()
+  playing.scatter_all_over(tab, 5)
+  expect tab.count(css("[data-tip]")) > 0
+  unreachable = css("[data-tip]:not(button, input, [tabindex='0'])")
+  for button in ["Threads", "Close", "Ledger", "Close", "How it works", "Back to the cloth"] {
+    tab.click(button)
+    expect tab.count(unreachable) == 0
+  }
+
+  tab.click("Make your guess")
+  expect tab.count(unreachable) == 0
+  playing.guess(tab, 140, 170, "C3")
+  expect tab.count(unreachable) == 0
+  tab.click("Skip to the result")
+  expect tab.count(unreachable) == 0
+}
