@@ -64,6 +64,7 @@ view Bars(sectors: List<Sector>) {
     for sector in sectors {
       <div
         role="img"
+        tabindex="0"
         aria-label="{sector.angle}°: {describe(sector)}"
         data-tip="{sector.angle}°: {describe(sector)}"
       >
