@@ -94,3 +94,11 @@ test "the keyboard can reach each bar, to see its figure" {
     expect tab.texts(role(:tooltip)) == [tab.name_of(css(".bars > :nth-child({place})"))]
   }
 }
+
+test "if three directions are too close to give the grain, the notebook says to spread them" {
+  tab = open_game()
+  tab.click("One way")
+  for degrees in [0, 15, 90] { sweep(tab, degrees) }
+  expect text_of(tab, "#grain .figure") == "Unknown"
+  expect text_of(tab, "#grain .note").contains("well-spread")
+}
