@@ -4,7 +4,7 @@ import ../playing { color, open_game, text_of, throw }
 import ../rules/handful { Fall }
 import ../rules/helpers { block }
 import ../rules/needle { Reading }
-import ../rules/puzzle { Puzzle }
+import ../rules/puzzle { Kind, Puzzle }
 import ../rules/round { Round }
 
 with test_tabs
@@ -101,4 +101,19 @@ test "if three directions are too close to give the grain, the notebook says to 
   for degrees in [0, 15, 90] { sweep(tab, degrees) }
   expect text_of(tab, "#grain .figure") == "Unknown"
   expect text_of(tab, "#grain .note").contains("well-spread")
+}
+
+test "the advice on the grain names angles that give one, on every kind of thread" {
+  tab = open_game(kind: each(Kind.all))
+  words = text_of(tab, "#grain .note").split(' ').list()
+  angles = words.filter_map(word => word.cut_text("°").0.to_int())
+  expect angles.size == 3
+
+  tab.click("One way")
+  for degrees in angles {
+    tab.type("Angle of the needles", "{degrees}")
+    throw(tab, "B1", "E3")
+  }
+
+  expect text_of(tab, "#grain .figure").starts_with("About")
 }
