@@ -52,7 +52,7 @@ pub view Help(on.close) {
       </dd>
       <dt>"Grain"<small>"{Part.grain.most} points"</small></dt>
       <dd>
-        "This is the way that the thread runs on average. Needles along it are crossed least. To find it, throw needles one way, and then two other ways on the same patches. One way alone will misjudge the length."
+        "This is the way that the thread runs on average. Needles along it are crossed least. To find it, throw needles one way, and then two other ways on the same patches, all about 60° apart. One way alone will misjudge the length."
       </dd>
       <dt>"Knot"<small>"{Part.knot.most} points"</small></dt>
       <dd>

@@ -51,7 +51,7 @@ view Grain(survey: Survey) {
     <dd class="figure">"About {angle}°"<Direction angle={angle}/></dd>
     <dd class="note">"Only rough. Needles along it are crossed least."</dd>
   } else {
-    <Unknown advice="It takes needles in three directions on the same patches."/>
+    <Unknown advice="It takes needles in three well-spread directions on the same patches, such as 0°, 60° and 120°."/>
   }
   if survey.sectors.any(sector => sector.rate is not none) { <Bars sectors={survey.sectors}/> }
 }
