@@ -97,6 +97,9 @@ test "after the cut, each needle that was crossed has its count beside its eye" 
     beside_eye = middle_place(reading) - layout.heading(F64(reading.needle.angle)) * 36.6
     expect texts_near(written, beside_eye) == ["{reading.crossings}"]
   }
+
+  in_order = written.filter_map(it => it.text.to_int())
+  expect in_order == in_order.sorted()
 }
 
 // A patch's "?" or its share, which is all that's written on it apart from the counts.
