@@ -102,6 +102,34 @@ test "after the cut, each needle that was crossed has its count beside its eye" 
   expect in_order == in_order.sorted()
 }
 
+// Each count that was written where a higher one already was.
+fn counts_over_higher() -> List<Text> {
+  written = counts()
+  var found = List<Text>()
+  for i, upper in written {
+    for lower in texts_near(written[..i], upper.at, within: 12.0) {
+      if (lower.to_int() else 0) > (upper.text.to_int() else 0) {
+        found.push("{upper.text} over {lower}")
+      }
+    }
+  }
+
+  found
+}
+
+test "at no stage is a count written over a higher one" {
+  set_time_limit(2m)
+  tab = open_still()
+  for _ in 0..3 { throw(tab, "C2", "C2") }
+  for stage in ["scattering", "guessing", "uncovered"] {
+    if stage == "guessing" { tab.click("Make your guess") }
+    if stage == "uncovered" { guess(tab, 140, 170, "F4") }
+    wait(200ms)
+    expect counts().size > 30
+    expect (stage, counts_over_higher()) == (stage, [])
+  }
+}
+
 // A patch's "?" or its share, which is all that's written on it apart from the counts.
 fn verdicts(all: [Label], place: Patch) -> List<Text> {
   all
