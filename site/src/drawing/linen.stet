@@ -3,6 +3,7 @@ import browser
 import ../rules/angle { Angle }
 import ../rules/cloth { Patch }
 import ../rules/geometry { Segment }
+import ../rules/needle { Reading }
 import ../rules/outcome { Crossed, Outcome }
 import ../rules/thread
 import ../words
@@ -57,12 +58,20 @@ pub fn draw_needles(brush: Brush, crossed: [Crossed]) {
     segment = reading.needle.segment()
     (eye, tip) = (layout.place_of(segment.from), layout.place_of(segment.to))
     for place in places { brush.disc(eye + (tip - eye) * place, 2.3, "#16264a") }
-    if not places.is_empty() {
-      beside_eye = eye + (eye - tip) * 0.11
-      brush.disc(beside_eye, 6.5 * brush.text_scale, "rgb(243 234 214 / 0.8)")
-      brush.write("{reading.crossings}", beside_eye, 10.0, "#24406e", is_figure: true)
-    }
   }
+
+  // Where two numbers overlap, the higher one matters more.
+  for reading in crossed.map(it => it.reading).sorted_by(it => it.crossings) {
+    if reading.crossings > 0 { draw_count(brush, reading) }
+  }
+}
+
+fn draw_count(brush: Brush, reading: Reading) {
+  segment = reading.needle.segment()
+  (eye, tip) = (layout.place_of(segment.from), layout.place_of(segment.to))
+  beside_eye = eye + (eye - tip) * 0.11
+  brush.disc(beside_eye, 6.5 * brush.text_scale, "rgb(243 234 214 / 0.8)")
+  brush.write("{reading.crossings}", beside_eye, 10.0, "#24406e", is_figure: true)
 }
 
 // The thread that has been laid out beside the ribbon, and the loose part on its way there.
