@@ -1,6 +1,8 @@
 // What the page says of patches that have too few needles beside the others.
 import test_tabs { BrowserTab, css }
 import ../playing { guess, open_game, scatter_all_over, text_of, throw }
+import ../rules/cloth { Block, Patch }
+import ../rules/estimate
 import ../rules/helpers { block, patch }
 import ../rules/puzzle { Kind, Puzzle }
 import ../rules/round { Round }
@@ -32,6 +34,23 @@ test "looking again only where it's bright gets a caution, and the cut shows wha
   expect look_back(tab)
     == ["The 14 patches with too few needles said 1.8 m, and really held 5.3 m."]
   expect text_of(tab, "#length span") == "15.94 m"
+}
+
+// Scatters all over twice, and lists the patches from the darkest to the brightest.
+fn first_look(edit round: Round) -> List<Patch> {
+  for _ in 0..2 { _ = round.scatter(cloth.whole, :any_way) }
+  cloth.patches.sorted_by(it => estimate.tally(round.readings, it).crossings)
+}
+
+test "looking again only where it's dark comes out long, and the caution says so" {
+  var round = Round(Puzzle { kind: :skein, number: 1 })
+  tab = open_game()
+  scatter_all_over(tab, 2)
+  for dark in first_look(edit round)[..10] { throw(tab, dark.name(), dark.name()) }
+
+  // This thread is 15.74 m long.
+  expect text_of(tab, "#length .figure") == "19.1 m ± 2.4 m"
+  expect cautions(tab)[0].contains("dark pushes it up")
 }
 
 test "the first hint asks for enough needles everywhere before the bright patches" {
