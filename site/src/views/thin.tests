@@ -53,6 +53,25 @@ test "looking again only where it's dark comes out long, and the caution says so
   expect cautions(tab)[0].contains("dark pushes it up")
 }
 
+test "the caution gives the way that the total really goes, whichever patches get a second look" {
+  set_time_limit(2m)
+  (shade, first) = each(("dark", 0), ("bright", 14))
+  excesses = List.filled_by(40, i => {
+    var round = Round(Puzzle { kind: Kind.all[i % 2], number: i + 1 })
+    for chosen in first_look(edit round)[first..first + 10] {
+      _ = round.scatter(Block.of(chosen), :any_way)
+    }
+
+    estimate.length(round.readings) - round.puzzle.thread().length()
+  })
+
+  tab = open_game()
+  scatter_all_over(tab, 2)
+  throw(tab, "C1", "C1")
+  clause = cautions(tab)[0].split(',').list().first_where(it => it.contains(shade)) else ""
+  expect clause.contains(if excesses.sum() > 0 { " up" } else { " down" })
+}
+
 test "the first hint asks for enough needles everywhere before the bright patches" {
   expect text_of(open_game(), ".label p")
     == "An easy wander with one knot in it. Scatter all over eight times, then look again where it's bright."
