@@ -34,7 +34,7 @@ const least_shortfall = 3
 
 // The patches that have too few needles beside the others. If a player looks again only where it's
 // bright, counts that were high by luck get corrected and low ones don't, so the total comes out
-// short.
+// short. Where it's dark, it's the other way round.
 pub fn thin_patches(readings: [Reading]) -> List<Patch> {
   claim result == cloth.patches.filter(patch => is_thin(readings, patch))
 

@@ -48,7 +48,7 @@ pub view Help(on.close) {
     <dl class="explained">
       <dt>"Length"<small>"{Part.length.most} points"</small></dt>
       <dd>
-        "Twice the thread gives twice the crossings, whatever its shape. That's Buffon's needle. Each patch is estimated by itself and weighted by its area, so heaping needles on a crowded corner doesn't inflate the total. A patch with no needles is unknown, and you'll have to allow for it. Looking again only where it's bright pulls the total down, because counts that were high by luck get corrected and those that were low don't. So give every patch at least four needles first."
+        "Twice the thread gives twice the crossings, whatever its shape. That's Buffon's needle. Each patch is estimated by itself and weighted by its area, so heaping needles on a crowded corner doesn't inflate the total. A patch with no needles is unknown, and you'll have to allow for it. Looking again only where it's bright pulls the total down, because counts that were high by luck get corrected and those that were low don't. Looking again only where it's dark pushes it up. So give every patch at least four needles first."
       </dd>
       <dt>"Grain"<small>"{Part.grain.most} points"</small></dt>
       <dd>

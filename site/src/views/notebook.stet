@@ -33,7 +33,7 @@ view Length(survey: Survey) {
     }
     if not survey.thin.is_empty() {
       <dd class="note caution">
-        "{survey.thin.size.with_noun("patch has", "patches have")} too few needles beside the others. Looking again only where it's bright pulls the total down."
+        "{survey.thin.size.with_noun("patch has", "patches have")} too few needles beside the others. Looking again only where it's bright pulls the total down, and only where it's dark pushes it up."
       </dd>
     }
     if not survey.lopsided.is_empty() {

@@ -12,7 +12,7 @@ with test_tabs
 fn cautions(tab: BrowserTab) -> List<Text> { tab.texts(css("#length .caution")) }
 
 fn too_few(subject: Str) -> Text {
-  "{subject} too few needles beside the others. Looking again only where it's bright pulls the total down."
+  "{subject} too few needles beside the others. Looking again only where it's bright pulls the total down, and only where it's dark pushes it up."
 }
 
 // Cuts the ribbon, and gives the lines of "Looking back" that follow the one about the total.
