@@ -1,5 +1,7 @@
-import test_tabs { open_tab }
-import ./playing { scatter_all_over, text_of }
+import test_tabs { BrowserTab, css, open_tab, wait }
+import ./playing { guess, open_game, scatter_all_over, text_of, throw }
+import ./rules/angle { Angle }
+import ./rules/cloth { Block }
 
 with test_tabs
 
@@ -9,4 +11,85 @@ test "a round that's half played is still there after a reload" {
   before = text_of(tab, ".label span, #handfuls, #length .figure")
   tab.reload()
   expect text_of(tab, ".label span, #handfuls, #length .figure") == before
+}
+
+type Move = touch(Block) | aim(Angle) | aim_at_random | measure(u8, Angle) | change_stage
+type Moves = List<Move> where it.size <= 6
+
+// A touch scatters or pins, and a move whose controls aren't showing does nothing.
+fn make(tab: BrowserTab, move: Move) {
+  is_scattering = tab.is_visible("Scatter all over")
+  match move {
+    :touch(block) => throw(tab, block.start.name(), block.end.name())
+    :aim(degrees) => if is_scattering {
+      tab.click("One way")
+      tab.type("Angle of the needles", "{degrees / 15 * 15}")
+    }
+    :aim_at_random => if is_scattering { tab.click("At random") }
+    :measure(tenths, degrees) => if not is_scattering {
+      tab.type("Length of the ribbon", "{min(Int(tenths), 250) * 1000}")
+      tab.type("Angle of the grain", "{degrees}")
+    }
+    :change_stage => tab.click(if is_scattering { "Make your guess" } else { "Scatter more" })
+  }
+}
+
+// What the page shows, once the pointer is off the cloth.
+fn at_rest(tab: BrowserTab) -> Text {
+  tab.hover(css("h1"))
+  wait(600ms)
+  tab.screen()
+}
+
+test "once a needle has fallen, a reload after any move changes nothing" (moves: Moves) {
+  set_time_limit(2m)
+  tab = open_game(kind: :corner, number: 7)
+  tab.set_reduced_motion(true)
+  scatter_all_over(tab, 1)
+  for move in moves {
+    make(tab, move)
+    before = at_rest(tab)
+    tab.reload()
+    expect at_rest(tab) == before
+  }
+}
+
+test "a round that was reloaded goes on to the same needles and the same result" {
+  (steady, reloaded) = (open_game(kind: :thimble), open_game(kind: :thimble))
+  for tab in [steady, reloaded] {
+    tab.click("One way")
+    throw(tab, "A1", "C3")
+    if tab == reloaded { tab.reload() }
+    scatter_all_over(tab, 1)
+    guess(tab, 140, 170, "C3")
+    tab.click("Skip to the result")
+  }
+
+  expect reloaded.screen() == steady.screen()
+}
+
+test "a round that was cut, or swept away, doesn't come back" {
+  tab = open_game()
+  scatter_all_over(tab, 1)
+  if each(false, true) {
+    guess(tab, 140, 170, "C3")
+  } else {
+    tab.click("Threads")
+    tab.click(css(".threads strong", text: "Combed"))
+  }
+
+  tab.reload()
+  expect text_of(tab, "#handfuls") == "12 handfuls left"
+}
+
+test "each tab keeps its own round, even if it looks at another link meanwhile" {
+  (first, second) = (open_game(), open_game())
+  scatter_all_over(first, 1)
+  scatter_all_over(second, 3)
+  first.visit("/?kind=combed&thread=5")
+  expect text_of(first, ".label span, #handfuls") == "No. 5 | 12 handfuls left"
+  first.visit("/?kind=skein&thread=1")
+  second.reload()
+  expect [first, second].map(it => text_of(it, "#handfuls"))
+    == ["11 handfuls left", "9 handfuls left"]
 }
