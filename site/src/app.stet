@@ -15,10 +15,10 @@ import ./views/scattering { Scattering }
 import ./views/worktable { Worktable }
 
 // No view, handler or task can peek. A thread is laid only into a round, which is cut, or has
-// needles thrown at it, only as the player's own move.
+// needles thrown at it, only as the player's own move. After a reload, those throws are made again.
 claim never uses puzzle.Puzzle.thread except [round.Round.new]
 claim never uses round.Round.cut except [game.cut]
-claim never uses round.Round.scatter except [game.scatter]
+claim never uses round.Round.scatter except [game.scatter, game.replayed]
 
 with Lettering = Ink {}
 

@@ -14,15 +14,19 @@ import ./rules/round { Ribbon, Round }
 import ./rules/survey { Survey }
 import ./sound
 import ./stopwatch
+import ./unfinished { Progress, Throw }
 
-pub var round = Round(link.linked_puzzle() else fresh_puzzle(:skein))
+var opening = progress_at_opening()
+
+pub var round = replayed(@opening)
+var throws = @opening.throws
 pub live survey = Survey.of(@round.readings)
 pub live outcome = Outcome.of(@round)
 
 pub type Stage = scattering | guessing | uncovered
 
-var wants_to_guess = false
-pub var draft = Draft {}
+var wants_to_guess = @opening.wants_to_guess
+pub var draft = @opening.draft
 
 pub live stage: Stage = if @round.guess is not none {
   :uncovered
@@ -34,8 +38,8 @@ pub live stage: Stage = if @round.guess is not none {
 
 pub live is_under_way = @round.guess is none and not @round.readings.is_empty()
 
-pub var is_one_way = false
-pub var needle_angle: Angle = 0
+pub var is_one_way = @opening.is_one_way
+pub var needle_angle: Angle = @opening.needle_angle
 pub live fall: Fall = if @is_one_way { :one_way(@needle_angle) } else { :any_way }
 
 pub live throwing = stopwatch.stopwatch(needles.throw_time)
@@ -46,6 +50,7 @@ pub fn set_needle_angle(chosen: Angle) { @needle_angle = chosen }
 
 pub fn scatter(block: Block) {
   if not @round.scatter(block, @fall) { return }
+  @throws.push(Throw { block, fall: @fall })
   @throwing.start()
   sound.play_handful(@round.last_handful())
 }
@@ -60,6 +65,7 @@ pub fn pin_knot(point: Point) { @draft.knot = point }
 pub fn cut() {
   guess = @draft.finished() else return
   if not @round.cut(guess) { return }
+  unfinished.forget()
   @ending.start()
   sound.play_snip()
   if @outcome is some(outcome) { best.record(@round.puzzle.kind, outcome.score()) }
@@ -73,8 +79,37 @@ fn fresh_puzzle(kind: Kind) -> Puzzle {
 
 pub fn start(kind: Kind) {
   link.forget()
+  unfinished.forget()
   @round = Round(fresh_puzzle(kind))
-  (@draft, @wants_to_guess) = (Draft {}, false)
+  (@throws, @draft, @wants_to_guess) = ([], Draft {}, false)
   @throwing.finish()
   @ending.finish()
+}
+
+live progress = Progress {
+  puzzle: @round.puzzle,
+  throws: @throws,
+  draft: @draft,
+  wants_to_guess: @wants_to_guess,
+  is_one_way: @is_one_way,
+  needle_angle: @needle_angle,
+}
+
+task keep_progress {
+  run while @is_under_way
+  restart on @progress
+
+  unfinished.keep(@progress)
+}
+
+fn progress_at_opening() -> Progress {
+  linked = link.linked_puzzle()
+  unfinished.progress(linked) else Progress { puzzle: linked else fresh_puzzle(:skein) }
+}
+
+// Saved text can be edited, and a round refuses any throws beyond its handfuls.
+fn replayed(kept: Progress) -> Round {
+  var played = Round(kept.puzzle)
+  for Throw { block, fall } in kept.throws { _ = played.scatter(block, fall) }
+  played
 }

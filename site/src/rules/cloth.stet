@@ -1,5 +1,6 @@
 // The cloth is a patchwork, and its patches are the regions that the estimate is made in. They
 // differ in size, so each has to be weighted by its own area.
+import json { Json }
 import ./geometry { Coordinate, Point }
 
 pub const width = 7200
@@ -14,7 +15,7 @@ const row_seams: [Coordinate] = [0, 1300, 2300, 3500, height]
 pub type Column = Int where 0 <= it < columns
 pub type Row = Int where 0 <= it < rows
 
-pub data Patch { column: Column, row: Row }
+pub data Patch is Json { column: Column, row: Row }
 
 pub const patches: List<Patch> =
   List.filled_by(patch_count, i => Patch { column: i % columns, row: i / columns })
@@ -97,7 +98,7 @@ spec fn points_left_of(patch: Patch, right: Int, y: Coordinate) -> Int {
 }
 
 // A rectangle of patches, given by any two of its opposite corners.
-pub data Block { start: Patch, end: Patch }
+pub data Block is Json { start: Patch, end: Patch }
 
 pub const whole = Block { start: patches[0], end: patches[patch_count - 1] }
 

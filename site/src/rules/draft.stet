@@ -1,9 +1,10 @@
+import json { Json }
 import ./angle { Angle }
 import ./geometry { Point }
 import ./round { Guess, Ribbon }
 
 // A guess that the player is still making.
-pub data Draft { ribbon: Ribbon = 0, grain: Angle = 90, knot: Point? = none }
+pub data Draft is Json { ribbon: Ribbon = 0, grain: Angle = 90, knot: Point? = none }
 
 pub fn Draft.finished(self) -> Guess? {
   claim (result is none) == (@ribbon == 0 or @knot is none)

@@ -2,6 +2,7 @@
 //
 // Every position is a whole number of tenths of a millimeter, with y pointing down. So the test
 // never rounds, and a needle's count is exact.
+import json { Json }
 
 pub const millimeter = 10
 pub const centimeter = 100
@@ -10,7 +11,7 @@ pub const meter = 10_000
 // This is far more room than the cloth needs, and small enough that no product overflows.
 pub type Coordinate = Int where -meter <= it <= meter
 
-pub data Point { x: Coordinate, y: Coordinate }
+pub data Point is Json { x: Coordinate, y: Coordinate }
 pub data Segment { from: Point, to: Point }
 
 pub fn Point.distance_to(self, other: Point) -> F64 { F64(other.x - @x).hypot(F64(other.y - @y)) }

@@ -3,6 +3,7 @@
 // The player chooses patches, and never a spot inside one. A needle is as likely to land on one
 // part of its patch as on another, so a patch's needles are a fair sample of it, however many of
 // them there are.
+import json { Json }
 import random
 import ./angle { Angle }
 import ./cloth { Block, Patch }
@@ -13,6 +14,7 @@ import ./needle { Needle, Reading }
 pub const size = 12
 
 pub type Fall = any_way | one_way(Angle)
+pub Fall is Json
 
 // `luck` is fixed for a round, and `earlier` has the needles that are already on the cloth.
 pub fn scatter(block: Block, fall: Fall, earlier: [Reading], luck: u32) -> List<Needle> {

@@ -1,4 +1,5 @@
 // The kinds of tangle. Each sets its own trap for a careless sample.
+import json { Json }
 import random
 import ./round { tape_length }
 import ./pen { Pen, Spot, is_inside_hem }
@@ -17,7 +18,7 @@ pub const highest_number = 99_999
 pub type Number = Int where 1 <= it <= highest_number
 
 // The same kind and number always give the same thread, so a friend can be sent it.
-pub data Puzzle { kind: Kind, number: Number }
+pub data Puzzle is Json { kind: Kind, number: Number }
 
 // Seeds the needles. Two people who make the same throws at a puzzle get the same needles.
 pub fn Puzzle.luck(self) -> u32 { u32((Int(@kind) + 1) * (highest_number + 1) + @number) }
