@@ -1,3 +1,4 @@
+import random
 import test_tabs { BrowserTab, css, open_tab, wait }
 import ./playing { guess, open_game, scatter_all_over, text_of, throw }
 import ./rules/angle { Angle }
@@ -13,8 +14,20 @@ test "a round that's half played is still there after a reload" {
   expect text_of(tab, ".label span, #handfuls, #length .figure") == before
 }
 
-type Move = touch(Block) | aim(Angle) | aim_at_random | measure(u8, Angle) | change_stage
-type Moves = List<Move> where it.size <= 6
+type Move = touch(Block) | aim(Angle) | aim_at_random | measure(Int, Angle) | change_stage
+
+// Two of each kind of move, in any order.
+fn some_moves(seed: Int) -> List<Move> {
+  var rng = random.new(seed), moves = List<Move>()
+  for _ in 0..2 {
+    block = Block { start: cloth.patches[rng.below(24)], end: cloth.patches[rng.below(24)] }
+    moves.extend([:touch(block), :aim(rng.below(180)), :aim_at_random, :change_stage])
+    moves.push(:measure(rng.below(251), rng.below(180)))
+  }
+
+  rng.shuffle(edit moves)
+  moves
+}
 
 // A touch scatters or pins, and a move whose controls aren't showing does nothing.
 fn make(tab: BrowserTab, move: Move) {
@@ -27,7 +40,7 @@ fn make(tab: BrowserTab, move: Move) {
     }
     :aim_at_random => if is_scattering { tab.click("At random") }
     :measure(tenths, degrees) => if not is_scattering {
-      tab.type("Length of the ribbon", "{min(Int(tenths), 250) * 1000}")
+      tab.type("Length of the ribbon", "{tenths * 1000}")
       tab.type("Angle of the grain", "{degrees}")
     }
     :change_stage => tab.click(if is_scattering { "Make your guess" } else { "Scatter more" })
@@ -41,12 +54,12 @@ fn at_rest(tab: BrowserTab) -> Text {
   tab.screen()
 }
 
-test "once a needle has fallen, a reload after any move changes nothing" (moves: Moves) {
+test "once a needle has fallen, a reload after any move changes nothing" {
   set_time_limit(2m)
   tab = open_game(kind: :corner, number: 7)
   tab.set_reduced_motion(true)
   scatter_all_over(tab, 1)
-  for move in moves {
+  for move in some_moves(each(1..=6)) {
     make(tab, move)
     before = at_rest(tab)
     tab.reload()
