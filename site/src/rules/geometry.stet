@@ -87,6 +87,29 @@ pub proof fn joint_on_needle(before: Point, joint: Point, after: Point, needle: 
   }
 }
 
+// The same goes for thread that lands on the needle, runs along it, and then leaves.
+pub proof fn run_along_needle(before: Point, run: Segment, after: Point, needle: Segment) {
+  require lies_on(run.from, needle) and lies_on(run.to, needle)
+
+  spec count = Int(crosses(Segment { from: before, to: run.from }, needle))
+    + Int(crosses(run, needle))
+    + Int(crosses(Segment { from: run.to, to: after }, needle))
+  claim if passes_line_of(Segment { from: before, to: after }, needle) { count == 1 }
+  claim if not reaches_line_of(Segment { from: before, to: after }, needle) {
+    count == 0 or count == 2
+  }
+
+  piece_to_needle(before, run.from, needle)
+  piece_to_needle(after, run.to, needle)
+}
+
+// Whether a piece with one end on the needle is counted depends only on the side of its other end.
+proof fn piece_to_needle(other: Point, joint: Point, needle: Segment) {
+  require lies_on(joint, needle)
+  claim crosses(Segment { from: other, to: joint }, needle) == (needle.offset_of(other) > 0)
+  claim crosses(Segment { from: joint, to: other }, needle) == (needle.offset_of(other) > 0)
+}
+
 // Splitting a straight piece in two never adds a crossing or loses one, even if the new joint is on
 // the needle. The joint divides the piece in the ratio of `behind` to `ahead`.
 pub proof fn joint_changes_no_count(
