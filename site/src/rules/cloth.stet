@@ -102,7 +102,12 @@ pub data Block is Json { start: Patch, end: Patch }
 
 pub const whole = Block { start: patches[0], end: patches[patch_count - 1] }
 
-claim every patch: Patch { whole.has(patch) }
+// A drag across the whole cloth may start from any of its corners.
+pub spec fn Block.is_all_over(self) -> Bool {
+  every patch: Patch { @has(patch) }
+}
+
+claim whole.is_all_over()
 
 pub fn Block.of(patch: Patch) -> Block {
   claim every other: Patch { result.has(other) == (other == patch) }

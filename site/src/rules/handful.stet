@@ -25,7 +25,7 @@ pub fn scatter(block: Block, fall: Fall, earlier: [Reading], luck: u32) -> List<
   }
 
   claim every needle in result { needle.is_aimed == (fall != :any_way) }
-  claim if block == cloth.whole { evenness.is_fewest_first(result, earlier) }
+  claim if block.is_all_over() { evenness.is_fewest_first(result, earlier) }
 
   var rng = random.stream(luck, cloth.patch_count + earlier.size)
   var order = block.patches()
@@ -45,7 +45,7 @@ pub fn scatter(block: Block, fall: Fall, earlier: [Reading], luck: u32) -> List<
     })
   }
 
-  proof if block == cloth.whole {
+  proof if block.is_all_over() {
     evenness.dealing_in_order_is_fewest_first(needles, earlier, order)
   }
 

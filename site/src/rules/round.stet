@@ -64,7 +64,7 @@ pub fn Round.scatter(edit self, block: Block, fall: Fall) -> Bool {
 
   claim if result { @readings.size == old @readings.size + 12 }
   claim if result { @last_handful() == @readings[old @readings.size..] }
-  claim if block == cloth.whole and is_even(old @readings) { is_even(@readings) }
+  claim if block.is_all_over() and is_even(old @readings) { is_even(@readings) }
   claim identical(@thread, old @thread) and @puzzle == old @puzzle and @guess == old @guess
 
   if not @can_scatter() { return false }
