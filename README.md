@@ -103,16 +103,17 @@ picture, where they can only tell a 0 from a 1. They don't hear the sound.
 
 ## How far to trust the length
 
-**The 3% and the ± are for throws that aren't chosen by the counts so far,** with random needles on
-every patch. Then the estimate averages to within 3% of the true length over many rounds, even with
-most of the needles on a crowded corner. A single round is often further off. The true length is
-within the ± in about eight rounds of ten after ten or more scatters all over, but in only about
-half after two or three.
+**The 3% and the ± are for throws that aren't chosen by the counts so far,** with needles on every
+patch, all of them falling at random. Then the estimate averages to within 3% of the true length
+over many rounds, even with most of the needles on a crowded corner. A single round is often further
+off. The true length is within the ± in about eight rounds of ten after ten or more scatters all
+over, but in only about half after two or three.
 
 **Throws that are chosen by the counts get neither promise.** Looking again only where it's bright
 corrects the counts that were high by luck and leaves the low ones, so the total comes out short,
-and the ± doesn't allow for that. A player who follows Loose skein's hint still finds the true
-length within the ± in at least six rounds of ten. A test plays these on Nos. 1 to 300:
+and the ± doesn't allow for that. Looking again only where it's dark makes it long. A player who
+follows Loose skein's hint still finds the true length within the ± in at least six rounds of ten.
+Tests play these on Nos. 1 to 300:
 
 | Thread | Scatters all over | Then a click on each of the | Average error | Within the ± |
 |-|-:|-|-:|-:|
@@ -121,10 +122,15 @@ length within the ± in at least six rounds of ten. A test plays these on Nos. 1
 | Loose skein, by its hint | 8 | 4 brightest patches | 4% short | 214 of 300 |
 | Loose skein | 4 | 8 brightest patches | 13% short | 112 of 300 |
 | Loose skein | 2 | 10 brightest patches | 26% short | 35 of 300 |
+| Loose skein | 2 | 10 darkest patches | 22% long | 105 of 300 |
 
-The caution of thin patches catches the last two, but not every such play. Two scatters all over and
-one drag across the brightest block of six, of any shape, get no caution. Yet on the same 300 they
-come out 11% short on average, and are within the ± in 173. A test plays that too.
+The caution of thin patches catches the last three, but not every such play. Two scatters all over
+and one drag across the brightest block of six, of any shape, get no caution. Yet on the same 300
+they come out 11% short on average, and are within the ± in 173. A test plays that too.
+
+**Aimed needles get neither promise.** On Combed, six scatters all over at random and six along the
+grain come out 24% short, and are within the ± in 15 of 300. They get no caution, since only half of
+the needles point one way.
 
 ## Choices that the brief left open
 

@@ -128,3 +128,32 @@ test "two scatters all over and a drag across the brightest six come out 11% sho
   expect endings.count(it => it.is_within_margin()) == 173
   expect not endings.any(it => it.is_cautioned())
 }
+
+test "two scatters all over and a click on each of the ten darkest come out as README.md says" {
+  set_time_limit(4m)
+  endings = List.filled_by(300, i => {
+    var played = scattered_all_over(Puzzle { kind: :skein, number: i + 1 }, 2)
+    darkest_first = cloth.patches.sorted_by(patch => glow(played.readings, patch, :average))
+    for patch in darkest_first[..10] { _ = played.scatter(Block.of(patch), :any_way) }
+    Ending.of(played)
+  })
+
+  expect average_percent_off(endings).is_near(22.0, 0.5)
+  expect endings.count(it => it.is_within_margin()) == 105
+  expect endings.all(it => it.is_cautioned())
+}
+
+test "aiming half of the needles along combed thread comes out as README.md says, uncautioned" {
+  set_time_limit(4m)
+  endings = List.filled_by(300, i => {
+    chosen = Puzzle { kind: :combed, number: i + 1 }
+    nearest_on_slider = (chosen.thread().grain().angle() + 7) / 15 * 15 % 180
+    var played = scattered_all_over(chosen, 6)
+    for _ in 0..6 { _ = played.scatter(cloth.whole, :one_way(nearest_on_slider)) }
+    Ending.of(played)
+  })
+
+  expect average_percent_off(endings).is_near(-24.0, 0.5)
+  expect endings.count(it => it.is_within_margin()) == 15
+  expect not endings.any(it => it.is_cautioned())
+}
