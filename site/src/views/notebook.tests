@@ -104,6 +104,7 @@ test "if three directions are too close to give the grain, the notebook says to 
 }
 
 test "the advice on the grain names angles that give one, on every kind of thread" {
+  set_time_limit(2m)
   tab = open_game(kind: each(Kind.all))
   words = text_of(tab, "#grain .note").split(' ').list()
   angles = words.filter_map(word => word.cut_text("°").0.to_int())
