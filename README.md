@@ -13,7 +13,8 @@ beside it.
 There are six kinds of tangle, most with a trap for a careless sample. The ledger shows the working
 for each patch, and after a round you can copy a link that gives a friend the same thread. From the
 keyboard, the arrows aim or move the pin, Shift widens the aim, and Enter scatters. The browser
-keeps your best scores, but not a round that's half played.
+keeps your best scores. Once a needle has fallen, its tab keeps the round through a reload, until
+you cut the ribbon, play another thread there or close it.
 
     stet run --watch      # serves it at http://127.0.0.1:8080, and needs Node 22.15 or later
     stet test             # the page's tests need Chromium
@@ -23,6 +24,18 @@ keeps your best scores, but not a round that's half played.
 
 It's written in Stet, whose pages are experimental. It has only been tried in Chromium.
 
+## Questions for the owner
+
+1. **Should the notebook caution of more kinds of biased sample?** Two plays get no caution, and
+   come out 24% and 11% short (see "How far to trust the length"). The brief wants a careless sample
+   to be fooled, so they're left. Stricter cautions would catch them, but would also show in more
+   rounds that do no harm.
+2. **Should a thread that you've already seen count toward your best score?** It does now, so anyone
+   who opens their own link after the cut can score 100. The browser could remember which threads it
+   has uncovered, and leave those out.
+3. **Does every count have to stay readable?** After a few handfuls on one patch, the higher numbers
+   cover some lower ones, and the ledger gives only each patch's total. It could list every needle.
+
 ## The rules that it keeps
 
 **Each needle reports an exact whole number of crossings.** Positions are whole tenths of a
@@ -31,11 +44,11 @@ millimeter, and the thread is a chain of straight pieces.
 - Proved: a needle's number is the count of the pieces that cross it. Every piece that passes over
   the needle is counted, and none that misses it. The needle's ends are 3 cm from its middle along
   its angle, to the nearest tenth of a millimeter.
-- Proved, for a joint that falls exactly on a needle: thread that passes over there is counted once,
-  and thread that touches and turns back is counted twice or not at all. Splitting a straight piece
-  in two never changes a count.
-- Only tested: thread that runs along a needle before it leaves, and that the count is what's
-  painted on the needle. Where two numbers overlap, the higher is on top.
+- Proved, for a joint or a whole piece that lies exactly on a needle: thread that passes over there
+  is counted once, and thread that touches and turns back is counted twice or not at all. Splitting
+  a straight piece in two never changes a count.
+- Only tested: thread that runs along a needle for longer, or past its end, and that the count is
+  what's painted on the needle. Where two numbers overlap, the higher is on top.
 
 **The estimate weights regions by their area, so heavy sampling doesn't inflate it.** The regions
 are the cloth's 24 patches, which differ in size.
@@ -69,7 +82,8 @@ their number, and after the cut, "Looking back" gives what they said and what th
 - Proved: a round gives out its thread only after the cut. That's the puzzle's own thread, and every
   needle's number is its count of it.
 - Checked by the compiler: no view, handler or task can lay a puzzle's thread except into a round,
-  or cut a round or throw at one except through the player's moves in game.stet.
+  or cut a round or throw at one except through the player's moves in game.stet, which also makes
+  the saved throws again after a reload.
 - Only tested: that those moves act on the round that's shown. round.stet holds the thread, so a new
   function there could give it out. Nothing stops a player who works it out from the puzzle's number.
 
@@ -81,6 +95,13 @@ their number, and after the cut, "Looking back" gives what they said and what th
   needle from the cloth's edge.
 - Only tested: that a thread fits the tape and has a grain to find. The usual tests try 42 threads,
   and the one in slow/ tries all 599,994.
+
+**A slip doesn't cost you the round.** These are only tested.
+
+- A reload brings back the same thread, needles and guess.
+- If a click opens or closes a dialog, or moves the game on a stage, another within half a second in
+  the same place is ignored. Quick clicks on a patch, or on "Scatter all over", each throw a handful.
+- The picture takes every touch, so it never fills the window, and there's always room to scroll.
 
 **The result is true to the thread.**
 
@@ -139,6 +160,8 @@ the needles point one way.
 - Nothing is assumed about unknown patches. Allowing for them is the player's job.
 - Aimed needles go into the same formula as random ones, so combed thread does fool them. The
   notebook warns when a patch's needles mostly point one way.
+- The notebook has a bar for every 30°, of the needles within 15° of it. A needle that's halfway
+  between two counts in both.
 - The grain is the thread's average direction. The densest knot is the circle, 8 cm across, that
   holds the most thread, of those whose middles are on whole centimeters.
 
@@ -146,8 +169,9 @@ the needles point one way.
 
 In site/src, rules/ has the rules and their claims, with no vars or views. Start with round.stet,
 estimate.stet and buffon.stet. drawing/ paints the canvas from plain values, and writes on it through
-the port in lettering.stet. game.stet has the state, hand.stet and keys.stet have the input, and
-views/ has the rest of the page. The rules against peeking are in app.stet and package.stet.
+the port in lettering.stet. game.stet has the state, and unfinished.stet saves it. hand.stet,
+keys.stet and double_click.stet have the input, and views/ has the rest of the page. The rules
+against peeking are in app.stet and package.stet.
 
 The page uses Stet's look, icons, dialog, toasts, tooltips and data table. It leaves
 widgets/shortcuts, because its only keys move a cursor on the focused canvas, and aren't commands
