@@ -1,6 +1,6 @@
-// A double click's first click may close a dialog or end a stage. Its second then lands on
-// something that the player never aimed at, so the page doesn't hear it. A double tap is treated
-// the same.
+// A double click's first press may close a dialog or end a stage. Its second then lands on
+// something that the player never aimed at. Stet drops that press for a button, and this does for
+// the canvas.
 import browser
 import ./game { Stage }
 import ./rules/puzzle { Puzzle }
@@ -24,32 +24,21 @@ const longest_pause = 500.0
 const widest_slip = 30.0
 
 var latest: Press? = none
-var is_stray = false
 
-// These listeners hear an event before any handler does.
+// This listener hears a press before any handler does.
 pub fn ignore_strays(page: HTMLElement) {
   page.on_pointerdown(event => {
-    note_press(event.client_x, event.client_y, event.time_stamp)
-    if @is_stray { swallow(event) }
+    (x, y, time) = (event.client_x, event.client_y, event.time_stamp)
+    meant_for = match @latest {
+      some(last) if last.is_just_before(x, y, time) => last.meant_for
+      else => @showing
+    }
+
+    @latest = Press { x, y, time, meant_for }
+    if meant_for != @showing { event.stop_propagation() }
   }, capture: true)
-
-  // A key's click has no press, and its count is 0.
-  page.on_click(event => if @is_stray and event.detail > 0 { swallow(event) }, capture: true)
 }
 
-fn note_press(x: F64, y: F64, time: F64) {
-  meant_for = match @latest {
-    some(last)
-      if time - last.time < longest_pause and (x - last.x).hypot(y - last.y) < widest_slip =>
-        last.meant_for
-    else => @showing
-  }
-
-  @is_stray = meant_for != @showing
-  @latest = Press { x, y, time, meant_for }
-}
-
-fn swallow(event: Event) {
-  event.stop_propagation()
-  event.prevent_default()
+fn Press.is_just_before(self, x: F64, y: F64, time: F64) -> Bool {
+  time - @time < longest_pause and (x - @x).hypot(y - @y) < widest_slip
 }
