@@ -26,14 +26,10 @@ It's written in Stet, whose pages are experimental. It has only been tried in Ch
 
 ## Questions for the owner
 
-1. **Should the notebook caution of more kinds of biased sample?** Two plays get no caution, and
-   come out 24% and 11% short (see "How far to trust the length"). The brief wants a careless sample
-   to be fooled, so they're left. Stricter cautions would catch them, but would also show in more
-   rounds that do no harm.
-2. **Should a thread that you've already seen count toward your best score?** It does now, so anyone
+1. **Should a thread that you've already seen count toward your best score?** It does now, so anyone
    who opens their own link after the cut can score 100. The browser could remember which threads it
    has uncovered, and leave those out.
-3. **Does every count have to stay readable?** After a few handfuls on one patch, the higher numbers
+2. **Does every count have to stay readable?** After a few handfuls on one patch, the higher numbers
    cover some lower ones, and the ledger gives only each patch's total. It could list every needle.
 
 ## The rules that it keeps
@@ -76,6 +72,10 @@ their number, and after the cut, "Looking back" gives what they said and what th
 - Proved: the patches that are listed as thin are exactly those. Scattering only all over never
   makes a patch thin.
 - Only tested: that the notebook shows the caution and its number.
+
+**A careless sample is meant to be fooled.** The notebook cautions of unknown patches, thin ones, and
+needles that mostly point one way, and of nothing else. Some biased plays get no caution, and "How
+far to trust the length" gives those that are known.
 
 **The thread is hidden until the cut, and is then the one that the needles counted.**
 
