@@ -1,7 +1,7 @@
 import test_tabs { BrowserTab, css }
-import ../playing { guess, open_game, text_of, throw }
+import ../playing { guess, open_game, scatter_all_over, text_of, throw }
 import ../rules/cloth
-import ../rules/helpers { block }
+import ../rules/helpers { block, patch }
 import ../rules/puzzle { Puzzle }
 import ../rules/round { Round }
 
@@ -52,4 +52,58 @@ test "every row of the ledger has its own patch's area, needles and crossings" {
     expect cells[5 * i..5 * i + 5].join(" | ")
       == "{patch.name()} | {area} | {own.size} | {crossings} | {said}"
   }
+}
+
+// What each patch's row lists, from A1 to F4.
+fn listed_counts(tab: BrowserTab) -> List<Text> {
+  tab.click("Ledger")
+  lists = tab.texts(css("tbody td.counts"))
+  tab.press("escape")
+  lists
+}
+
+test "a count that's covered on the cloth is in the ledger, after a reload and the cut too" {
+  tab = open_game(number: 2)
+  scatter_all_over(tab, 8)
+  for name in ["D2", "D2", "C2"] { throw(tab, name, name) }
+  lists = listed_counts(tab)
+  expect lists.size == 24
+  expect ["A1", "B2", "C2", "D2"].map(name => lists[patch(name).index()]) == [
+    "0, 0, 0, 0",
+    "4, 4, 4, 2",
+    "32, 28, 17, 15, 9, 8, 5, 5, 4, 4, 3, 3, 2, 2, 2, 1",
+    "23, 20, 18, 17, 17, 10, 7, 7, 6, 6, 6, 6, 5, 5, 5, 4, 4, 4, 4, 4, 4, 4, 4, 4, 3, 3, 2, 2",
+  ]
+
+  tab.reload()
+  expect listed_counts(tab) == lists
+  guess(tab, 128, 90, "A1")
+  expect listed_counts(tab) == lists
+  tab.click("Ledger")
+  expect text_of(tab, "#total") == "The known patches add up to 16.96 m."
+}
+
+test "aimed needles are listed too, and an unknown patch lists nothing" {
+  tab = open_game(number: 2)
+  tab.click("One way")
+  tab.type("Angle of the needles", "45")
+  throw(tab, "B2", "B2")
+  var expected = List<Text>.filled(24, "")
+  expected[patch("B2").index()] = "6, 6, 5, 4, 4, 4, 4, 4, 4, 4, 3, 2"
+  expect listed_counts(tab) == expected
+  tab.click("Ledger")
+  expect tab.count(css("tbody td", text: "unknown")) == 23
+}
+
+test "all 144 needles of one patch are listed on a phone" {
+  tab = open_game(number: 2)
+  tab.resize(390, 844)
+  for _ in 0..12 { throw(tab, "C2", "C2") }
+  tab.click("Ledger")
+  lists = tab.texts(css("tbody td.counts"))
+  expect lists.size == 24
+  counts = lists[patch("C2").index()].split_text(", ").list().filter_map(it => it.to_int())
+  expect counts.size == 144 and counts.sum() == 1127
+  expect counts[..3] == [31, 29, 29] and counts[135..] == List.filled(9, 1) and counts[134] > 1
+  expect not tab.overflows_horizontally(css("html, dialog, .ledger, .ledger td"))
 }
