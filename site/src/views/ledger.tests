@@ -1,8 +1,8 @@
-import test_tabs { BrowserTab, css }
+import random
+import test_tabs { BrowserTab, css, role }
 import ../playing { guess, open_game, scatter_all_over, text_of, throw }
-import ../rules/cloth
 import ../rules/helpers { block, patch }
-import ../rules/puzzle { Puzzle }
+import ../rules/puzzle { Kind, Puzzle }
 import ../rules/round { Round }
 
 with test_tabs
@@ -106,4 +106,73 @@ test "all 144 needles of one patch are listed on a phone" {
   expect counts.size == 144 and counts.sum() == 1127
   expect counts[..3] == [31, 29, 29] and counts[135..] == List.filled(9, 1) and counts[134] > 1
   expect not tab.overflows_horizontally(css("html, dialog, .ledger, .ledger td"))
+}
+
+// Goes down through the numbers, and writes each once for every needle of the patch that counted
+// it.
+fn plain_list(readings: [Reading], own: Patch) -> Text {
+  var listed = List<Text>()
+  for count in reverse 0..=(readings.map(it => it.crossings).max() else 0) {
+    for reading in readings {
+      if own.has(reading.needle.middle) and reading.crossings == count { listed.push("{count}") }
+    }
+  }
+
+  listed.join(", ")
+}
+
+test "after any throws, at any stage, each needle's count is listed once, under its own patch" {
+  set_time_limit(2m)
+  kind = each(Kind.all)
+  var rng = random.new(Int(kind))
+  var round = Round(Puzzle { kind, number: 1 + rng.below(puzzle.highest_number) })
+  tab = open_game(kind: kind, number: round.puzzle.number)
+  tab.set_reduced_motion(true)
+  expect listed_counts(tab) == List<Text>.filled(24, "")
+
+  for _ in 0..min(kind.handfuls, 4) {
+    (from, to) = (cloth.patches[rng.below(24)].name(), cloth.patches[rng.below(24)].name())
+    _ = round.scatter(block(from, to), :any_way)
+    throw(tab, from, to)
+    expect listed_counts(tab) == cloth.patches.map(it => plain_list(round.readings, it))
+  }
+
+  expected = cloth.patches.map(it => plain_list(round.readings, it))
+  if round.can_scatter() { tab.click("Make your guess") }
+  expect listed_counts(tab) == expected
+  guess(tab, 100, 0, "A1")
+  expect listed_counts(tab) == expected
+}
+
+// Whether C2's list lies inside its cell, and nothing has to be scrolled sideways to reach it.
+fn is_list_in_full(tab: BrowserTab) -> Bool {
+  (cell, list) = (
+    tab.bounding_boxes(css("td.counts"))[patch("C2").index()],
+    tab.bounding_box(css("td.counts span", showing: "31, 29, 29")),
+  )
+  cell.y <= list.y
+    and list.y + list.height <= cell.y + cell.height
+    and not tab.overflows_horizontally(css("html, dialog, .ledger, .ledger td"))
+}
+
+test "the longest list can be read in a window of any width, and by a screen reader" {
+  set_time_limit(2m)
+  var round = Round(Puzzle { kind: :skein, number: 2 })
+  tab = open_game(number: 2)
+  tab.set_reduced_motion(true)
+  for _ in 0..12 {
+    _ = round.scatter(block("C2", "C2"), :any_way)
+    throw(tab, "C2", "C2")
+  }
+
+  if each(false, true) { guess(tab, 100, 0, "A1") }
+  tab.click("Ledger")
+  expect tab.count(role(:cell, plain_list(round.readings, patch("C2")))) == 1
+  var cut_short = List<Int>()
+  for width in [320, 360, 390, 480, 568, 600, 639, 640, 641, 667, 700, 767, 768, 844, 1280] {
+    tab.resize(width, 844)
+    if not is_list_in_full(tab) { cut_short.push(width) }
+  }
+
+  expect cut_short == []
 }
