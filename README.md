@@ -29,8 +29,6 @@ It's written in Stet, whose pages are experimental. It has only been tried in Ch
 1. **Should a thread that you've already seen count toward your best score?** It does now, so anyone
    who opens their own link after the cut can score 100. The browser could remember which threads it
    has uncovered, and leave those out.
-2. **Does every count have to stay readable?** After a few handfuls on one patch, the higher numbers
-   cover some lower ones, and the ledger gives only each patch's total. It could list every needle.
 
 ## The rules that it keeps
 
@@ -45,6 +43,15 @@ millimeter, and the thread is a chain of straight pieces.
   a straight piece in two never changes a count.
 - Only tested: thread that runs along a needle for longer, or past its end, and that the count is
   what's painted on the needle. Where two numbers overlap, the higher is on top.
+
+**Every needle's count can be read in the ledger,** even if another covers it on the cloth. A
+patch's row lists its needles' counts, highest first, with every repeat and zero. An unknown patch
+lists nothing.
+
+- Proved: a patch's list has the count of each needle whose middle is in that patch, once, and
+  nothing else. It runs from highest to lowest, and agrees with the row's needles and crossings.
+- Only tested: that the ledger shows each list in its own row at every stage, in full and with no
+  scrolling sideways in windows from 320 pixels wide, and as a cell that a screen reader is given.
 
 **The estimate weights regions by their area, so heavy sampling doesn't inflate it.** The regions
 are the cloth's 24 patches, which differ in size.

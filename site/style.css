@@ -180,8 +180,15 @@ dialog.paper { width: min(44rem, 100vw - 1rem); max-width: none; background: var
 
 .paper footer { align-items: center; }
 .ledger { max-height: 58dvh; }
+dialog.paper:has(.ledger) { width: min(56rem, 100vw - 1rem); }
 .ledger td { white-space: nowrap; }
+.ledger td.counts { white-space: normal; }
 #total { flex: 1; }
+
+/* A patch's name stays beside the start of a long list. In a narrower window, the rows are cards. */
+@media (width >= 48rem) {
+  .ledger td { padding-block: 0.65rem; vertical-align: baseline; }
+}
 
 .sample { width: 100%; border-radius: 0.5rem; background: #111a30; }
 .sample polyline { fill: none; stroke: #e5483e; stroke-width: 11; }

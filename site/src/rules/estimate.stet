@@ -27,6 +27,26 @@ pub fn tally(readings: [Reading], patch: Patch) -> Tally {
   }
 }
 
+// What each of a patch's needles counted, highest first.
+pub fn counts_in(readings: [Reading], patch: Patch) -> List<Size> {
+  claim every i in 1..result.size { result[i - 1] >= result[i] }
+
+  // No needle is left out, listed twice, or listed under a patch that its middle isn't in.
+  claim every count: Size {
+    result.count(listed => listed == count)
+      == readings.count(reading => patch.has(reading.needle.middle) and reading.crossings == count)
+  }
+
+  // The list agrees with the tally beside it.
+  claim result.size == buffon.needles_in(readings, patch)
+  claim result.sum() == buffon.crossings_in(readings, patch)
+
+  readings
+    .filter(reading => reading.needle.patch() == patch)
+    .map(reading => reading.crossings)
+    .sorted_by(count => -count)
+}
+
 // Crossings for each needle.
 pub fn Tally.rate(self) -> F64? {
   if @needles == 0 { none } else { F64(@crossings) / F64(@needles) }

@@ -16,6 +16,7 @@ pub data Entry {
   crossings: Int,
   estimate: Int?,
   actual: Int?,
+  counts: Text,
 }
 
 pub Entry is fields.Fields
@@ -29,6 +30,7 @@ fn entry_for(patch: Patch, readings: [Reading], ending: Outcome?) -> Entry {
     crossings: tally.crossings,
     estimate: estimate.length_in(readings, patch),
     actual: ending.map(it => it.thread.length_in(patch)),
+    counts: estimate.counts_in(readings, patch).map(count => "{count}").join(", "),
   }
 }
 
@@ -44,6 +46,7 @@ fn columns_for(is_uncovered: Bool) -> List<data_table.Column> {
     columns.push(data_table.column("actual", "Really", numeric: true))
   }
 
+  columns.push(data_table.column("counts", "Counts", sortable: false, cell_class: "counts"))
   columns
 }
 
@@ -64,6 +67,7 @@ pub view Ledger(readings: List<Reading>, ending: Outcome?, on.close) {
         match field {
           "estimate" => <span class.muted={entry.estimate is none}>{written(entry.estimate)}</span>
           "actual" => "{written(entry.actual)}"
+          "counts" => <span>{entry.counts}</span>
           else => "{@table.cell_text(entry, field)}"
         }
       }

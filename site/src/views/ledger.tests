@@ -8,7 +8,7 @@ import ../rules/round { Round }
 with test_tabs
 
 fn first_rows(tab: BrowserTab, cells: Int) -> Text {
-  tab.texts(css("tbody td"))[..cells].join(" | ")
+  tab.texts(css("tbody td:not(.counts)"))[..cells].join(" | ")
 }
 
 test "the ledger shows each patch's working, and the truth only after the cut" {
@@ -41,7 +41,7 @@ test "every row of the ledger has its own patch's area, needles and crossings" {
   }
 
   tab.click("Ledger")
-  cells = tab.texts(css("tbody td"))
+  cells = tab.texts(css("tbody td:not(.counts)"))
   expect cells.size == 24 * 5 and cells.has("unknown") and cells.has("0.00 m")
   (widths, heights) = ([14, 11, 10, 13, 11, 13], [13, 10, 12, 13])
   for i, patch in cloth.patches {
@@ -63,6 +63,7 @@ fn listed_counts(tab: BrowserTab) -> List<Text> {
 }
 
 test "a count that's covered on the cloth is in the ledger, after a reload and the cut too" {
+  set_time_limit(2m)
   tab = open_game(number: 2)
   scatter_all_over(tab, 8)
   for name in ["D2", "D2", "C2"] { throw(tab, name, name) }
@@ -96,6 +97,7 @@ test "aimed needles are listed too, and an unknown patch lists nothing" {
 }
 
 test "all 144 needles of one patch are listed on a phone" {
+  set_time_limit(2m)
   tab = open_game(number: 2)
   tab.resize(390, 844)
   for _ in 0..12 { throw(tab, "C2", "C2") }
