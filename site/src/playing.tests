@@ -6,8 +6,8 @@ import ./rules/puzzle { Kind }
 
 pub const canvas = css("canvas")
 
-pub fn open_game(kind: Kind = :skein, number: Int = 1) -> BrowserTab {
-  tab = open_tab("/?kind={kind.name}&thread={number}")
+pub fn open_game(kind: Kind = :skein, number: Int = 1, browser: Str = "tab") -> BrowserTab {
+  tab = open_tab("/?kind={kind.name}&thread={number}", browser: browser)
   tab.resize(1280, 800)
   tab.set_frame_rate(10)
   wait(300ms)
@@ -48,6 +48,13 @@ pub fn guess(tab: BrowserTab, ribbon: Int, grain: Int, knot: Str) {
   tab.type("Length of the ribbon", "{ribbon * 1000}")
   tab.type("Angle of the grain", "{grain}")
   tab.click("Cut the ribbon")
+}
+
+pub fn best_scores(tab: BrowserTab) -> List<Text> {
+  tab.click("Threads")
+  scores = tab.texts(css(".best"))
+  tab.click("Close")
+  scores
 }
 
 pub fn color(tab: BrowserTab, place: Place) -> TestColor {

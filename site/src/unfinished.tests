@@ -68,7 +68,7 @@ test "once a needle has fallen, a reload after any move changes nothing" {
 }
 
 test "a round that was reloaded goes on to the same needles and the same result" {
-  (steady, reloaded) = (open_game(kind: :thimble), open_game(kind: :thimble))
+  (steady, reloaded) = (open_game(kind: :thimble), open_game(kind: :thimble, browser: "other"))
   for tab in [steady, reloaded] {
     tab.click("One way")
     throw(tab, "A1", "C3")

@@ -1,32 +1,25 @@
-import test_tabs { BrowserTab, css, open_tab }
-import ../playing { guess, open_game, text_of, throw }
+import test_tabs { css, open_tab }
+import ../playing { best_scores, guess, open_game, text_of, throw }
 
 with test_tabs
-
-fn best_scores(tab: BrowserTab) -> List<Text> {
-  tab.click("Threads")
-  scores = tab.texts(css(".best"))
-  tab.click("Close")
-  scores
-}
 
 test "the best score is kept through a reload, and a worse one doesn't replace it" {
   tab = open_game()
   guess(tab, 140, 170, "C3")
-  tab.reload()
-  guess(tab, 10, 170, "F1")
+  tab.visit("/?kind=skein&thread=2")
+  guess(tab, 128, 90, "A1")
   expect best_scores(tab) == ["Best 47"] + List<Text>.filled(5, "Not tried")
-  tab.reload()
-  guess(tab, 157, 170, "C3")
-  expect best_scores(tab)[0] == "Best 65"
+  tab.visit("/?kind=skein&thread=3")
+  guess(tab, 106, 162, "A1")
+  expect best_scores(tab)[0] == "Best 75"
 }
 
 test "rounds that overlap in three tabs keep the best score of each kind" {
   set_time_limit(2m)
-  (better, worse, other_kind) = (open_game(), open_game(), open_game(kind: :combed))
+  (better, worse, other_kind) = (open_game(), open_game(number: 2), open_game(kind: :combed))
   guess(better, 157, 170, "C3")
   guess(other_kind, 140, 170, "C3")
-  guess(worse, 140, 170, "C3")
+  guess(worse, 128, 90, "A1")
   other_kind.click("Skip to the result")
   (points, _) = text_of(other_kind, "#score").cut(' ')
   for tab in [better, worse, other_kind] {
