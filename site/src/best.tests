@@ -1,0 +1,59 @@
+import test_tabs { BrowserTab, css }
+import ./playing { best_scores, guess, open_game, scatter_all_over, text_of }
+
+with test_tabs
+
+fn shows_line(tab: BrowserTab) -> Bool {
+  tab.is_visible("You've seen this thread before, so this round doesn't count toward your best.")
+}
+
+// Returns the score.
+fn cut(tab: BrowserTab, ribbon: Int, grain: Int, knot: Str) -> Int {
+  guess(tab, ribbon, grain, knot)
+  tab.click("Skip to the result")
+  text_of(tab, "#score").cut(' ').0.to_int() else panic("there's no score")
+}
+
+// These are a poor and a good guess at Loose skein No. 2.
+fn cut_poorly(tab: BrowserTab) -> Int { cut(tab, 128, 90, "A1") }
+fn cut_well(tab: BrowserTab) -> Int { cut(tab, 159, 144, "D2") }
+
+test "a second cut of a thread is scored but doesn't count, and other threads still do" {
+  set_time_limit(2m)
+  tab = open_game(number: 2)
+  expect not shows_line(tab)
+  expect cut_poorly(tab) == 14 and not shows_line(tab)
+  tab.reload()
+  warned_at_once = shows_line(tab)
+  expect cut_well(tab) == 90
+  expect best_scores(tab)[0] == "Best 14"
+  expect warned_at_once and shows_line(tab)
+
+  tab.visit("/?kind=combed&thread=2")
+  expect cut(tab, 149, 25, "F4") == 75 and not shows_line(tab)
+  expect best_scores(tab)[..2] == ["Best 14", "Best 75"]
+  tab.visit("/?kind=skein&thread=3")
+  expect cut(tab, 106, 162, "A1") == 75 and not shows_line(tab)
+  expect best_scores(tab)[..2] == ["Best 75", "Best 75"]
+}
+
+test "of two tabs on one thread, the first to cut is the one that counts" {
+  set_time_limit(2m)
+  (first, second) = (open_game(number: 2), open_game(number: 2))
+  for tab in [first, second] { scatter_all_over(tab, 1) }
+  expect cut_poorly(first) == 14
+  expect cut_well(second) == 90
+  for tab in [first, second] { expect best_scores(tab)[0] == "Best 14" }
+  expect shows_line(second) and not shows_line(first)
+}
+
+test "a round that's left without a cut doesn't make its thread seen" {
+  tab = open_game(number: 2)
+  scatter_all_over(tab, 1)
+  tab.click("Threads")
+  tab.click(css(".threads strong", text: "Combed"))
+  tab.visit("/?kind=skein&thread=2")
+  expect not shows_line(tab)
+  expect cut_well(tab) == 90 and not shows_line(tab)
+  expect best_scores(tab)[0] == "Best 90"
+}
