@@ -1,5 +1,7 @@
+import random
 import test_tabs { BrowserTab, css }
 import ./playing { best_scores, guess, open_game, scatter_all_over, text_of }
+import ./rules/puzzle { Kind, Puzzle }
 
 with test_tabs
 
@@ -56,4 +58,56 @@ test "a round that's left without a cut doesn't make its thread seen" {
   expect not shows_line(tab)
   expect cut_well(tab) == 90 and not shows_line(tab)
   expect best_scores(tab)[0] == "Best 90"
+}
+
+// These share a kind or a number, and the first and the last are tangled by the same recipe.
+const threads = [
+  Puzzle { kind: :skein, number: 2 },
+  Puzzle { kind: :skein, number: 3 },
+  Puzzle { kind: :combed, number: 2 },
+  Puzzle { kind: :thimble, number: 2 },
+]
+
+// A tab's round. `was_first` is none until it's cut.
+data Seat { tab: BrowserTab, browser: Text, thread: Puzzle, was_first: Bool? = none }
+
+data Cut { browser: Text, thread: Puzzle, points: Int }
+
+fn first_cut(cuts: [Cut], browser: Str, thread: Puzzle) -> Cut? {
+  cuts.first_where(it => it.browser == browser and it.thread == thread)
+}
+
+fn plain_best(cuts: [Cut], browser: Str, kind: Kind) -> Text {
+  firsts = threads.filter(it => it.kind == kind).filter_map(it => first_cut(cuts, browser, it))
+  firsts.map(it => it.points).max().map(points => "Best {points}") else "Not tried"
+}
+
+test "however rounds overlap, the best scores are those of each browser's first cuts" {
+  set_time_limit(3m)
+  var rng = random.new(each(1..=3)), cuts = List<Cut>()
+  var seats = ["tab", "tab", "other"].map(browser => Seat {
+    tab: open_game(number: 2, browser: browser),
+    browser,
+    thread: threads[0],
+  })
+
+  for _ in 0..12 {
+    edit seat = seats[rng.below(3)]
+    if seat.was_first is none and rng.chance(0.8) {
+      seat.was_first = first_cut(cuts, seat.browser, seat.thread) is none
+
+      // Later ribbons are nearer the truth, so a cut that shouldn't count is likely to show.
+      points = cut(seat.tab, 80 + 10 * cuts.size, 144, "D2")
+      cuts.push(Cut { browser: seat.browser, thread: seat.thread, points })
+      expect best_scores(seat.tab) == Kind.all.map(kind => plain_best(cuts, seat.browser, kind))
+    } else {
+      (seat.thread, seat.was_first) = (threads[rng.below(threads.size)], none)
+      seat.tab.visit("/?kind={seat.thread.kind.name}&thread={seat.thread.number}")
+    }
+
+    for other in seats {
+      would_count = other.was_first else (first_cut(cuts, other.browser, other.thread) is none)
+      expect shows_line(other.tab) != would_count
+    }
+  }
 }
