@@ -24,12 +24,6 @@ you cut the ribbon, play another thread there or close it.
 
 It's written in Stet, whose pages are experimental. It has only been tried in Chromium.
 
-## Questions for the owner
-
-1. **Should a thread that you've already seen count toward your best score?** It does now, so anyone
-   who opens their own link after the cut can score 100. The browser could remember which threads it
-   has uncovered, and leave those out.
-
 ## The rules that it keeps
 
 **Each needle reports an exact whole number of crossings.** Positions are whole tenths of a
@@ -122,6 +116,22 @@ far to trust the length" gives those that are known.
 - Only tested: measuring the thread's length, grain and knot, and how much of it each patch holds,
   which are compared with slow, plain versions. Where the dots go, and how many points each part is
   worth, are only tested too.
+
+**Only this browser's first cut of a thread counts toward a best score.** A thread is its kind and
+number, however it was reached, and the order of the cuts decides it, across tabs too. A round that's
+left without a cut doesn't make its thread seen. A seen thread is played and scored like any other,
+and the page says that it doesn't count, both before the cut and beside the result.
+
+The browser remembers the last 1,000 threads that it uncovered, and an older one counts as new.
+Another browser knows nothing of them. Best scores that were saved before it kept this list stay,
+but their threads aren't on it. If the browser can't save, a cut is forgotten along with its score.
+
+- Proved: recording a cut of a thread that's on the list changes no best score. Any other cut leaves
+  its kind with the higher of its score and the old best, and the other kinds as they were. A thread
+  gets on the list only by being cut, and stays until 1,000 different ones have been cut since.
+- Only tested: that each cut is recorded with its own thread and score, that the list is saved and
+  shared among tabs, and when the page gives its warning. A browser has no lock on what it saves, so
+  of two cuts in different tabs within a few milliseconds, one may be lost.
 
 The proofs are about calls that return, and don't rule out a panic. They stop at the values that the
 views and the canvas are given. The estimate of the grain, the ± margin (one standard error), the

@@ -127,6 +127,7 @@ canvas.playable:focus-visible ~ .keys { display: block; }
 .sheet > .label + section { border-top: none; }
 .sheet .label h2 { font-size: 1.1rem; font-style: italic; font-weight: 500; }
 .sheet .label :is(p, span) { color: #d3ddf0; font-size: 0.8rem; }
+.sheet .label p.seen { color: #ffe296; }
 
 .pincushion { display: grid; justify-items: end; font-size: 0.78rem; color: var(--faded-ink); }
 .pincushion > :first-child { display: flex; gap: 3px; }

@@ -44,6 +44,11 @@ view Sheet() {
   <section class="label">
     <header><h2>{current.kind.title}</h2><span>"No. {current.number}"</span></header>
     if game.stage != :uncovered { <p>{current.kind.hint}</p> }
+    if game.is_repeat {
+      <p class="seen" role="status">
+        "You've seen this thread before, so this round doesn't count toward your best."
+      </p>
+    }
   </section>
   if not game.ending.is_running and game.outcome is some(ending) {
     <Results ending={ending} survey={game.survey} played={current}/>

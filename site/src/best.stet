@@ -1,15 +1,16 @@
-// The best score for each kind of thread, which this browser keeps.
-import json { Json }
+// The best scores, and the threads that have been seen, which this browser keeps.
 import storage
-import ./rules/puzzle { Kind }
+import ./rules/puzzle { Kind, Puzzle }
+import ./rules/scores { Scores }
 
-data Scores { by_kind: Map<Text, Int> = Map() }
-Scores is Json
+live saved = storage.slot("best-scores", Scores())
 
-live saved = storage.slot("best-scores", Scores {})
+pub fn score(kind: Kind) -> Int? { @saved.value.best(kind) }
 
-pub fn score(kind: Kind) -> Int? { @saved.value.by_kind.get(kind.name) }
+pub fn has_seen(thread: Puzzle) -> Bool { @saved.value.has_seen(thread) }
 
-pub fn record(kind: Kind, points: Int) {
-  @saved.change(it => it.by_kind[kind.name] = max(points, it.by_kind.get(kind.name) else 0))
+// Returns whether the cut counted. That goes by what's saved now, since this tab may not have heard
+// of another's cut yet.
+pub fn record(thread: Puzzle, points: Int) -> Bool {
+  @saved.change(it => it.record(thread, points))
 }

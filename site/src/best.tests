@@ -1,5 +1,6 @@
+import json
 import random
-import test_tabs { BrowserTab, css }
+import test_tabs { BrowserTab, css, open_blank_tab, wait }
 import ./playing { best_scores, guess, open_game, scatter_all_over, text_of }
 import ./rules/puzzle { Kind, Puzzle }
 
@@ -58,6 +59,64 @@ test "a round that's left without a cut doesn't make its thread seen" {
   expect not shows_line(tab)
   expect cut_well(tab) == 90 and not shows_line(tab)
   expect best_scores(tab)[0] == "Best 90"
+}
+
+test "the line shows at every stage of a repeat, and at no moment of a first cut" {
+  set_time_limit(2m)
+  tab = open_game(number: 2)
+  for is_repeat in [false, true] {
+    always(
+      () => shows_line(tab) == is_repeat,
+      () => {
+        scatter_all_over(tab, 1)
+        guess(tab, 128, 90, "A1")
+        wait(500ms)
+        tab.click("Skip to the result")
+      },
+    )
+    tab.reload()
+  }
+
+  _ = cut_well(tab)
+  tab.click("Another like this")
+  expect not shows_line(tab)
+}
+
+test "a thread is seen however it was reached" {
+  tab = open_game()
+  tab.click("Threads")
+  tab.click(css(".threads strong", text: "Combed"))
+  number = text_of(tab, ".label span").replace("No. ", "")
+  _ = cut_poorly(tab)
+  tab.visit("/?thread=0{number}&kind=combed")
+  expect shows_line(tab)
+}
+
+test "a cut doesn't count in a tab that never heard of the first one" {
+  (first, asleep) = (open_game(number: 2, browser: "other"), open_game(number: 2))
+  _ = cut_poorly(first)
+  asleep.store(:local, "best-scores", first.stored(:local, "best-scores"), is_heard: false)
+  expect cut_well(asleep) == 90 and shows_line(asleep)
+  expect best_scores(asleep)[0] == "Best 14"
+}
+
+test "best scores that were saved before threads were remembered stay" {
+  tab = open_blank_tab()
+  tab.store(:local, "best-scores", `{"by_kind":{"skein":47,"corner":80}}`)
+  tab.visit("/?kind=skein&thread=2")
+  expect cut_poorly(tab) == 14 and not shows_line(tab)
+  tab.reload()
+  expect shows_line(tab) and best_scores(tab)[..3] == ["Best 47", "Not tried", "Best 80"]
+}
+
+test "the earliest of 1,000 saved threads is still seen" {
+  var full = Scores()
+  for number in 2..=1001 { _ = full.record(Puzzle { kind: :skein, number }, 14) }
+  tab = open_blank_tab()
+  tab.store(:local, "best-scores", json.encode(full))
+  tab.visit("/?kind=skein&thread=2")
+  expect shows_line(tab)
+  expect cut_well(tab) == 90 and best_scores(tab)[0] == "Best 14"
 }
 
 // These share a kind or a number, and the first and the last are tangled by the same recipe.

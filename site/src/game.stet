@@ -38,6 +38,15 @@ pub live stage: Stage = if @round.guess is not none {
 
 pub live is_under_way = @round.guess is none and not @round.readings.is_empty()
 
+// Every cut makes its thread seen, so after this round's, what matters is whether it was the first.
+var was_first_cut = false
+
+pub live is_repeat = if @stage == :uncovered {
+  not @was_first_cut
+} else {
+  best.has_seen(@round.puzzle)
+}
+
 pub var is_one_way = @opening.is_one_way
 pub var needle_angle: Angle = @opening.needle_angle
 pub live fall: Fall = if @is_one_way { :one_way(@needle_angle) } else { :any_way }
@@ -68,7 +77,7 @@ pub fn cut() {
   unfinished.forget()
   @ending.start()
   sound.play_snip()
-  if @outcome is some(outcome) { best.record(@round.puzzle.kind, outcome.score()) }
+  if @outcome is some(outcome) { @was_first_cut = best.record(@round.puzzle, outcome.score()) }
 }
 
 pub fn skip_ending() { @ending.finish() }
