@@ -37,7 +37,7 @@ refused() {
   fi
 }
 
-# The round gets a method named $1, whose parameters and body are $2, and the tooltip calls it.
+# The round gets a method named $1, whose signature and body are $2. The tooltip calls it with $3.
 through_round() {
   show "game.round.$1$3"
   add rules/round "pub fn Round.$1$2"
@@ -50,5 +50,31 @@ through_round true_knot '(self) -> Point { @thread.densest_knot() }' '().x'
 through_round true_length_in '(self, patch: cloth.Patch) -> Int { @thread.length_in(patch) }' \
   '(cloth.patches[9])'
 through_round true_thread '(self) -> Thread { @thread }' '().pieces.size'
+
+# The round's own field.
+show 'game.round.thread.pieces.size'
+refused 'private-field' check
+
+# A new field, which is filled as the round begins, or as needles fall.
+for filling in 's|^    thread: puzzle.thread(),|& spare: puzzle.thread(),|' \
+  's|^  @handfuls_left -= 1|&; @spare = @thread|'; do
+  show 'game.round.spare?.pieces.size else 0'
+  change rules/round "s|^  thread: Thread,|& pub readonly spare: Thread? = none,|; $filling"
+  refused 'claim identical(' prove Round.new Round.scatter
+done
+
+# A trait's method, which package.stet's limits don't see.
+for measure in 'length()' 'grain().angle()' 'densest_knot().x' 'length_in(cloth.patches[9])'; do
+  show 'game.round'
+  add rules/round "pub Round is Shown { fn text(self) -> LogLine { \"{@thread.$measure}\" } }"
+  refused 'other-route: .*Round.text' check
+done
+
+# A thread that's laid again, outside any round.
+for laying in '@thread()' 'var pen = Pen(random.stream(@number, Int(@kind))); lay(edit pen, @kind)'; do
+  show 'game.round.puzzle.peek()'
+  add rules/puzzle "pub fn Puzzle.peek(self) -> Int { $laying.pieces.size }"
+  refused 'other-route: .*Puzzle.peek' check
+done
 
 [ "$missed" -eq 0 ]
