@@ -10,14 +10,14 @@ beside it.
 2. **Guess.** Pull out the ribbon, turn the chalk lines to the grain, and click to pin the knot.
 3. **Cut.** The cloth rolls back, and you're scored out of 100.
 
-There are six kinds of tangle, most with a trap for a careless sample. The ledger shows the working
-for each patch, and after a round you can copy a link that gives a friend the same thread. From the
-keyboard, the arrows aim or move the pin, Shift widens the aim, and Enter scatters. The browser
+There are six kinds of tangle, most with a trap for a careless sample. The ledger shows each patch's
+working and counts, and after a round you can copy a link that gives a friend the same thread. From
+the keyboard, the arrows aim or move the pin, Shift widens the aim, and Enter scatters. The browser
 keeps your best scores. Once a needle has fallen, its tab keeps the round through a reload, until
 you cut the ribbon, play another thread there or close it.
 
     stet run --watch      # serves it at http://127.0.0.1:8080, and needs Node 22.15 or later
-    stet test             # the page's tests need Chromium
+    stet test --scripts   # the page's tests need Chromium
     stet prove
     slow/every_thread.sh  # lays every thread, in about 3 minutes
     stet release          # writes the site to site/dist
@@ -74,19 +74,30 @@ their number, and after the cut, "Looking back" gives what they said and what th
   makes a patch thin.
 - Only tested: that the notebook shows the caution and its number.
 
-**A careless sample is meant to be fooled.** The notebook cautions of unknown patches, thin ones, and
-needles that mostly point one way, and of nothing else. Some biased plays get no caution, and "How
-far to trust the length" gives those that are known.
+**A careless sample is meant to be fooled.** The notebook cautions of unknown patches, thin ones,
+and needles that mostly point one way, and of nothing else. Some biased plays get no caution, and
+"How far to trust the length" gives those that are known.
 
-**The thread is hidden until the cut, and is then the one that the needles counted.**
+**The thread is hidden until the cut, and is then the one that the needles counted.** Before the
+cut, every figure that's shown about it comes from the needles alone.
 
 - Proved: a round gives out its thread only after the cut. That's the puzzle's own thread, and every
-  needle's number is its count of it.
-- Checked by the compiler: no view, handler or task can lay a puzzle's thread except into a round,
-  or cut a round or throw at one except through the player's moves in game.stet, which also makes
-  the saved throws again after a reload.
-- Only tested: that those moves act on the round that's shown. round.stet holds the thread, so a new
-  function there could give it out. Nothing stops a player who works it out from the puzzle's number.
+  needle's number is its count of it. Beside that thread, which is private, a round holds only its
+  puzzle, its needles, its handfuls and the guess, and its other functions answer from those.
+- Checked by the compiler: the rest of the page may call only six named functions of round.stet, so
+  a new one can't give anything away. No view, handler or task can lay a puzzle's thread except into
+  a round, or cut a round or throw at one except through the player's moves in game.stet, which also
+  makes the saved throws again after a reload. The functions for the true length, grain, knot and a
+  patch's length are called only to lay a thread, or for the result and the ledger after the cut.
+- Only tested: that those moves act on the round that's shown, and that the round's thread is still
+  private. test/peeking.sh makes 14 edits that would peek, and expects Stet to refuse each.
+- No check sees these:
+  - Code in round.stet that reads the thread's pieces by hand, and passes on what it finds by a
+    trait's method such as `Shown`, by an effect such as logging, or by where the needles land.
+  - Code in game.stet that replays throws that the player never made, to count more needles.
+  - Code that works the thread out afresh from the puzzle's number, or in a constant as the page is
+    built. Nothing stops a player from working it out, either.
+  - An edit that also loosens the claims or package.stet, though `stet review` lists those.
 
 **A round is fair.**
 
@@ -118,9 +129,9 @@ far to trust the length" gives those that are known.
   worth, are only tested too.
 
 **Only this browser's first cut of a thread counts toward a best score.** A thread is its kind and
-number, however it was reached, and the order of the cuts decides it, across tabs too. A round that's
-left without a cut doesn't make its thread seen. A seen thread is played and scored like any other,
-and the page says that it doesn't count, both before the cut and beside the result.
+number, however it was reached, and the order of the cuts decides it, across tabs too. A round
+that's left without a cut doesn't make its thread seen. A seen thread is played and scored like any
+other, and the page says that it doesn't count, both before the cut and beside the result.
 
 The browser remembers the last 1,000 threads that it uncovered, and an older one counts as new.
 Another browser knows nothing of them. Best scores that were saved before it kept this list stay,
@@ -186,9 +197,9 @@ the needles point one way.
 
 In site/src, rules/ has the rules and their claims, with no vars or views. Start with round.stet,
 estimate.stet and buffon.stet. drawing/ paints the canvas from plain values, and writes on it through
-the port in lettering.stet. game.stet has the state, and unfinished.stet saves it. hand.stet,
-keys.stet and double_click.stet have the input, and views/ has the rest of the page. The rules
-against peeking are in app.stet and package.stet.
+the port in lettering.stet. game.stet has the state, unfinished.stet saves it, and best.stet saves the
+scores. hand.stet, keys.stet and double_click.stet have the input, and views/ has the rest of the
+page. The rules against peeking are in app.stet and package.stet.
 
 The page uses Stet's look, icons, dialog, toasts, tooltips and data table. It leaves
 widgets/shortcuts, because its only keys move a cursor on the focused canvas, and aren't commands

@@ -10,4 +10,9 @@ limits site
   only site/src/rules/puzzle may use site/src/rules/pen.stet
   only site/src/game may use site/src/rules/round.Round.new, site/src/rules/round.Round.scatter, site/src/rules/round.Round.cut
 
+  // A round holds the thread, so the rest of the page may call only these of its functions. Each
+  // one's claims say that it gives away no more than the needles' counts. A new one needs such
+  // claims before it's listed here.
+  only site/src/rules/round may use site/src/rules/round.stet except site/src/rules/round.Round.new, site/src/rules/round.Round.can_scatter, site/src/rules/round.Round.last_handful, site/src/rules/round.Round.scatter, site/src/rules/round.Round.cut, site/src/rules/round.Round.uncovered
+
 ui site/

@@ -56,11 +56,11 @@ show 'game.round.thread.pieces.size'
 refused 'private-field' check
 
 # A new field, which is filled as the round begins, or as needles fall.
-for filling in 's|^    thread: puzzle.thread(),|& spare: puzzle.thread(),|' \
+for filling in '/^  Round {$/,/^  }$/s|readings: \[\],|& spare: puzzle.thread(),|' \
   's|^  @handfuls_left -= 1|&; @spare = @thread|'; do
   show 'game.round.spare?.pieces.size else 0'
   change rules/round "s|^  thread: Thread,|& pub readonly spare: Thread? = none,|; $filling"
-  refused 'claim identical(' prove Round.new Round.scatter
+  refused 'prove `identical(' prove Round.new Round.scatter
 done
 
 # A trait's method, which package.stet's limits don't see.
@@ -71,7 +71,8 @@ for measure in 'length()' 'grain().angle()' 'densest_knot().x' 'length_in(cloth.
 done
 
 # A thread that's laid again, outside any round.
-for laying in '@thread()' 'var pen = Pen(random.stream(@number, Int(@kind))); lay(edit pen, @kind)'; do
+for laying in '@thread()' \
+  'var pen = Pen(random.stream(@number, Int(@kind))); lay(edit pen, @kind)'; do
   show 'game.round.puzzle.peek()'
   add rules/puzzle "pub fn Puzzle.peek(self) -> Int { $laying.pieces.size }"
   refused 'other-route: .*Puzzle.peek' check

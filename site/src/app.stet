@@ -5,9 +5,13 @@ import ./double_click
 import ./drawing/lettering { Ink, Lettering }
 import ./game
 import ./hand
+import ./rules/outcome
+import ./rules/pen
 import ./rules/puzzle
 import ./rules/round
+import ./rules/thread { Thread }
 import ./views/guessing { Guessing }
+import ./views/ledger
 import ./views/masthead { Masthead }
 import ./views/notebook { Notebook }
 import ./views/results { Results, Unwinding }
@@ -17,8 +21,15 @@ import ./views/worktable { Worktable }
 // No view, handler or task can peek. A thread is laid only into a round, which is cut, or has
 // needles thrown at it, only as the player's own move. After a reload, those throws are made again.
 claim never uses puzzle.Puzzle.thread except [round.Round.new]
+claim never uses pen.Pen.new except [round.Round.new]
 claim never uses round.Round.cut except [game.cut]
 claim never uses round.Round.scatter except [game.scatter, game.replayed]
+
+// The true answers are measured only to lay a fair thread, or from one that has been uncovered.
+claim never uses Thread.length except [puzzle.Puzzle.thread, outcome.Outcome.of]
+claim never uses Thread.grain except [puzzle.Puzzle.thread, outcome.Outcome.of]
+claim never uses Thread.densest_knot except [outcome.Outcome.of]
+claim never uses Thread.length_in except [outcome.Outcome.of, ledger.entry_for]
 
 with Lettering = Ink {}
 

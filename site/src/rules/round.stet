@@ -14,7 +14,8 @@ pub type Ribbon = Int where 0 <= it <= tape_length
 
 pub data Guess { ribbon: Ribbon, grain: Angle, knot: Point }
 
-// The thread is private, and `uncovered` is the only way to get it from a round.
+// The thread is private, and `uncovered` is the only way to get it from a round. package.stet keeps
+// any new function here from the rest of the page.
 pub type Round {
   pub readonly puzzle: Puzzle,
   pub readonly readings: List<Reading>,
@@ -31,8 +32,15 @@ pub type Round {
   claim @readings.size + @handfuls_left * handful.size == @puzzle.kind.handfuls * handful.size
 
 pub fn Round.new(puzzle: Puzzle) -> Round {
-  claim result.puzzle == puzzle and result.readings.is_empty() and result.guess is none
-  claim result.thread == puzzle.thread() and result.handfuls_left == puzzle.kind.handfuls
+  // This is about the whole round, so that no other field can be filled from the thread.
+  claim identical(result, Round {
+    puzzle,
+    readings: [],
+    handfuls_left: puzzle.kind.handfuls,
+    guess: none,
+    thread: puzzle.thread(),
+  })
+
   claim is_even(result.readings)
 
   Round {
@@ -44,9 +52,18 @@ pub fn Round.new(puzzle: Puzzle) -> Round {
   }
 }
 
-pub fn Round.can_scatter(self) -> Bool { @handfuls_left > 0 and @guess is none }
+pub fn Round.can_scatter(self) -> Bool {
+  claim result == (@readings.size < 12 * @puzzle.kind.handfuls and @guess is none)
 
-pub fn Round.last_handful(self) -> [Reading] { @readings[max(@readings.size - handful.size, 0)..] }
+  @handfuls_left > 0 and @guess is none
+}
+
+pub fn Round.last_handful(self) -> [Reading] {
+  claim result.size == min(@readings.size, 12)
+    and result == @readings[@readings.size - result.size..]
+
+  @readings[max(@readings.size - handful.size, 0)..]
+}
 
 pub fn Round.scatter(edit self, block: Block, fall: Fall) -> Bool {
   claim result == (old @handfuls_left > 0 and old @guess is none)
@@ -65,7 +82,7 @@ pub fn Round.scatter(edit self, block: Block, fall: Fall) -> Bool {
   claim if result { @readings.size == old @readings.size + 12 }
   claim if result { @last_handful() == @readings[old @readings.size..] }
   claim if block.is_all_over() and is_even(old @readings) { is_even(@readings) }
-  claim identical(@thread, old @thread) and @puzzle == old @puzzle and @guess == old @guess
+  claim identical(self, Round { ..old self, readings: @readings, handfuls_left: @handfuls_left })
 
   if not @can_scatter() { return false }
   needles = handful.scatter(block, fall, @readings, @puzzle.luck())
