@@ -97,7 +97,7 @@ cut, every figure that's shown about it comes from the needles alone.
   - Code in game.stet that replays throws that the player never made, to count more needles.
   - Code that works the thread out afresh from the puzzle's number, or in a constant as the page is
     built. Nothing stops a player from working it out, either.
-  - An edit that also loosens the claims or package.stet, though `stet review` lists those.
+  - An edit that adds its own exception to the claims or to package.stet.
 
 **A round is fair.**
 
@@ -197,9 +197,9 @@ the needles point one way.
 
 In site/src, rules/ has the rules and their claims, with no vars or views. Start with round.stet,
 estimate.stet and buffon.stet. drawing/ paints the canvas from plain values, and writes on it through
-the port in lettering.stet. game.stet has the state, unfinished.stet saves it, and best.stet saves the
-scores. hand.stet, keys.stet and double_click.stet have the input, and views/ has the rest of the
-page. The rules against peeking are in app.stet and package.stet.
+the port in lettering.stet. game.stet has the state, unfinished.stet saves it, and best.stet saves
+the scores. hand.stet, keys.stet and double_click.stet have the input, and views/ has the rest of
+the page. The rules against peeking are in app.stet and package.stet.
 
 The page uses Stet's look, icons, dialog, toasts, tooltips and data table. It leaves
 widgets/shortcuts, because its only keys move a cursor on the focused canvas, and aren't commands
