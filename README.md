@@ -16,6 +16,9 @@ the keyboard, the arrows aim or move the pin, Shift widens the aim, and Enter sc
 keeps your best scores. Once a needle has fallen, its tab keeps the round through a reload, until
 you cut the ribbon, play another thread there or close it.
 
+"A day's work" is a longer game, in which one thread of each kind shares 30 handfuls, for a score out
+of 600. Its rules are under "A day's work" below.
+
     stet run --watch      # serves it at http://127.0.0.1:8080, and needs Node 22.15 or later
     stet test --scripts   # the page's tests need Chromium
     stet prove
@@ -75,8 +78,11 @@ their number, and after the cut, "Looking back" gives what they said and what th
 - Only tested: that the notebook shows the caution and its number.
 
 **A careless sample is meant to be fooled.** The notebook cautions of unknown patches, thin ones,
-and needles that mostly point one way, and of nothing else. Some biased plays get no caution, and
-"How far to trust the length" gives those that are known.
+and needles that mostly point one way, and of nothing else. Each caution is set apart from the next.
+Some biased plays get no caution, and "How far to trust the length" gives those that are known.
+
+**"Make your guess" is highlighted only once every patch has at least two needles.** It can be
+pressed before that.
 
 **The thread is hidden until the cut, and is then the one that the needles counted.** Before the
 cut, every figure that's shown about it comes from the needles alone.
@@ -149,6 +155,32 @@ views and the canvas are given. The estimate of the grain, the ± margin (one st
 caution of needles that point one way, and everything on the page are only tested. The tests read
 the canvas's words and numbers as they're handed to the browser, and then look for their ink in the
 picture, where they can only tell a 0 from a 1. They don't hear the sound.
+
+## A day's work
+
+Day No. N is thread No. N of each kind, in the list's order. The list starts a day at random, and
+`?day=N` opens one, even if the address also names a thread. A bad number is ignored. Each thread
+plays as it does alone, but Loose skein's hint drops its second sentence. The only way on from a
+result is the next thread, and after the sixth, the day's card.
+
+**A day's handfuls thrown and left always add up to 30.** No thread takes more than its kind allows,
+and one that may take no more goes to the guess. Unspent handfuls earn nothing.
+
+**A day's total is the sum of its six scores, and each of its threads is cut once.**
+
+**A day with a thread that had been seen never changes the best day.** Each cut is an ordinary cut.
+The total is recorded at the sixth, if all six were first cuts. The page says that the day doesn't
+count whenever one of its cuts was a repeat, or a thread that's still to be cut has been seen.
+
+**Nothing that's done in a day's tab gives a handful back.** From the day's start, a reload or its
+own link brings back the pincushion, the scores and the round in hand. After a cut, that's the next
+thread or the card. Opening another link in the tab only sets the day aside.
+
+**Choosing from the list leaves the day.** Between its first throw or cut and its sixth cut, the
+page asks first. A day that's left records no total, and its cuts stand. Its link then starts a new
+day on the same threads.
+
+**Needles that are thrown in another tab aren't charged to the day.**
 
 ## How far to trust the length
 
