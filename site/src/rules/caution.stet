@@ -53,6 +53,13 @@ fn most_needles(readings: [Reading]) -> Int {
   cloth.patches.map(patch => estimate.tally(readings, patch).needles).max() else panic("no patches")
 }
 
+// Until this holds, copying the notebook makes a poor guess, so the page doesn't invite one.
+pub fn is_enough_to_guess(readings: [Reading]) -> Bool {
+  claim result == (every patch: Patch { buffon.needles_in(readings, patch) >= 2 })
+
+  cloth.patches.all(patch => estimate.tally(readings, patch).needles >= 2)
+}
+
 // The patches whose needles were mostly aimed the same way. Buffon's formula expects needles in all
 // directions, so combed thread will fool it there. Aiming as many at right angles evens them out.
 pub fn lopsided_patches(readings: [Reading]) -> List<Patch> {

@@ -1,5 +1,6 @@
 // The controls for throwing needles.
 import ../game
+import ../rules/caution
 import ../rules/cloth
 import ../rules/handful
 import ./direction { AngleSlider }
@@ -31,7 +32,10 @@ pub view Scattering() {
     </div>
     <footer>
       <button on.click={game.scatter(cloth.whole)}>"Scatter all over"</button>
-      <button class.primary={game.survey.unknown.is_empty()} on.click={game.start_guessing()}>
+      <button
+        class.primary={caution.is_enough_to_guess(game.round.readings)}
+        on.click={game.start_guessing()}
+      >
         "Make your guess"
       </button>
     </footer>
