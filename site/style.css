@@ -160,7 +160,7 @@ canvas.playable:focus-visible ~ .keys { display: block; }
 .figure.unknown { color: var(--faded-ink); font-style: italic; }
 .figure .direction { display: inline; margin-left: 0.4rem; vertical-align: -0.35rem; }
 .note { color: var(--faded-ink); font-size: 0.8rem; line-height: 1.35; }
-.note.caution { color: #96330f; }
+.sheet .note.caution { margin-top: 0.45rem; padding-left: 0.5rem; border-left: 2px solid; color: #96330f; }
 
 .results .figure { display: flex; align-items: baseline; justify-content: space-between; }
 #score { flex: none; color: var(--thread); font: 2.3rem/1 var(--font-heading); }

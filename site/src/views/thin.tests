@@ -151,3 +151,16 @@ test "one thin patch is written in the singular, beside the other cautions and l
   expect lessons[1]
     == "The 1 patch with too few needles said {said.to_fixed(1)} m, and really held {held.to_fixed(1)} m."
 }
+
+test "three cautions at once have room between them, on a phone too" {
+  tab = open_game(number: 2)
+  tab.resize(each(1280, 320), 800)
+  tab.click("One way")
+  throw(tab, "C1", "C4")
+  throw(tab, "C2", "C4")
+  boxes = tab.bounding_boxes(css("#length .caution"))
+  expect boxes.size == 3
+  for i in 1..3 {
+    expect boxes[i].y - (boxes[i - 1].y + boxes[i - 1].height) >= 6.0
+  }
+}
