@@ -15,10 +15,11 @@ pub type Ribbon = Int where 0 <= it <= tape_length
 pub data Guess { ribbon: Ribbon, grain: Angle, knot: Point }
 
 // The thread is private, and `uncovered` is the only way to get it from a round. package.stet keeps
-// any new function here from the rest of the page.
+// any new function here from the rest of the page. `handfuls` is how many it began with.
 pub type Round {
   pub readonly puzzle: Puzzle,
   pub readonly readings: List<Reading>,
+  pub readonly handfuls: Int,
   pub readonly handfuls_left: Int,
   pub readonly guess: Guess?,
   thread: Thread,
@@ -28,32 +29,42 @@ pub type Round {
   // Every needle reports the exact number of times that the thread crosses it.
   claim every reading in @readings { reading.crossings == @thread.crossings(reading.needle) }
   // Every needle is either on the cloth or still to be thrown.
-  claim @handfuls_left >= 0
-  claim @readings.size + @handfuls_left * handful.size == @puzzle.kind.handfuls * handful.size
+  claim @handfuls_left >= 0 and @handfuls <= @puzzle.kind.handfuls
+  claim @readings.size + @handfuls_left * handful.size == @handfuls * handful.size
 
-pub fn Round.new(puzzle: Puzzle) -> Round {
+// A round has all the handfuls that its kind allows, unless a day has fewer to spare.
+pub fn Round.new(puzzle: Puzzle, at_most: Size? = none) -> Round {
+  spec allowed = if at_most is some(most) {
+    min(most, puzzle.kind.handfuls)
+  } else {
+    puzzle.kind.handfuls
+  }
+
   // This is about the whole round, so that no other field can be filled from the thread.
   claim identical(result, Round {
     puzzle,
     readings: [],
-    handfuls_left: puzzle.kind.handfuls,
+    handfuls: allowed,
+    handfuls_left: allowed,
     guess: none,
     thread: puzzle.thread(),
   })
 
   claim is_even(result.readings)
 
+  handfuls = min(puzzle.kind.handfuls, at_most else puzzle.kind.handfuls)
   Round {
     puzzle,
     readings: [],
-    handfuls_left: puzzle.kind.handfuls,
+    handfuls,
+    handfuls_left: handfuls,
     guess: none,
     thread: puzzle.thread(),
   }
 }
 
 pub fn Round.can_scatter(self) -> Bool {
-  claim result == (@readings.size < 12 * @puzzle.kind.handfuls and @guess is none)
+  claim result == (@readings.size < 12 * @handfuls and @guess is none)
 
   @handfuls_left > 0 and @guess is none
 }

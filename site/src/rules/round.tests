@@ -20,3 +20,11 @@ test "the thread stays covered until the ribbon is cut, and after that nothing c
   expect not round.cut(Guess { ..some_guess, ribbon: 0 })
   expect round.guess == some_guess
 }
+
+test "a round with fewer handfuls gets the same needles, and never more than its kind allows" {
+  (chosen, most) = (Puzzle { kind: :thimble, number: 3 }, each(0..=4))
+  var alone = Round(chosen), rationed = Round(chosen, at_most: most)
+  for _ in 0..most { _ = alone.scatter(block("A1", "F4"), :any_way) }
+  for _ in 0..5 { _ = rationed.scatter(block("A1", "F4"), :any_way) }
+  expect rationed.readings == alone.readings and rationed.readings.size == [0, 12, 24, 36, 36][most]
+}
