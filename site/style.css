@@ -130,9 +130,17 @@ canvas.playable:focus-visible ~ .keys { display: block; }
 .sheet .label p.seen { color: #ffe296; }
 
 .pincushion { display: grid; justify-items: end; font-size: 0.78rem; color: var(--faded-ink); }
-.pincushion > :first-child { display: flex; gap: 3px; }
-.pincushion i { width: 8px; height: 8px; border-radius: 50%; background: var(--thread); }
-.pincushion i.spent { background: var(--rule); }
+.pins { display: flex; gap: 3px; }
+.pins i { width: 8px; height: 8px; border-radius: 50%; background: var(--thread); }
+.pins i.spent { background: var(--rule); }
+
+/* How a day stands, above the thread's label. */
+
+.sheet > .standing { gap: 0.3rem; padding-block: 0.6rem; }
+.sheet > .standing + .label { border-top: none; border-radius: 0; }
+.standing header { font-size: 0.85rem; }
+.standing .pins { justify-content: space-between; gap: 0; }
+.standing .pins i { width: 7px; height: 7px; }
 
 .falls { display: flex; align-items: center; gap: 0.6rem; }
 .falls .segmented { flex: none; }

@@ -10,6 +10,7 @@ import ./rules/pen
 import ./rules/puzzle
 import ./rules/round
 import ./rules/thread { Thread }
+import ./views/day { Standing }
 import ./views/guessing { Guessing }
 import ./views/ledger
 import ./views/masthead { Masthead }
@@ -52,9 +53,14 @@ view Page() {
 view Sheet() {
   current = game.round.puzzle
 
+  if game.day is some(today) { <Standing today={today}/> }
   <section class="label">
     <header><h2>{current.kind.title}</h2><span>"No. {current.number}"</span></header>
-    if game.stage != :uncovered { <p>{current.kind.hint}</p> }
+    if game.stage != :uncovered {
+      <p>
+        if game.day is none { {current.kind.hint} } else { {current.kind.hint_in_day()} }
+      </p>
+    }
     if game.is_repeat {
       <p class="seen" role="status">
         "You've seen this thread before, so this round doesn't count toward your best."

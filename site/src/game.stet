@@ -1,10 +1,11 @@
-// The round that's being played, and all that the player can do to it.
+// The round that's being played, any day that it's part of, and all that the player can do to them.
 import ./best
 import ./drawing/needles
 import ./drawing/timeline
 import ./link
 import ./rules/angle { Angle }
 import ./rules/cloth { Block }
+import ./rules/day { Day }
 import ./rules/draft { Draft }
 import ./rules/geometry { Point }
 import ./rules/handful { Fall }
@@ -20,6 +21,7 @@ var opening = progress_at_opening()
 
 pub var round = replayed(@opening)
 var throws = @opening.throws
+pub var day = @opening.day
 pub live survey = Survey.of(@round.readings)
 pub live outcome = Outcome.of(@round)
 
@@ -78,6 +80,9 @@ pub fn cut() {
   @ending.start()
   sound.play_snip()
   if @outcome is some(outcome) { @was_first_cut = best.record(@round.puzzle, outcome.score()) }
+  if edit @day is some(today) {
+    if not today.record(@round, @was_first_cut) { panic("this isn't the day's round") }
+  }
 }
 
 pub fn skip_ending() { @ending.finish() }
@@ -89,8 +94,22 @@ fn fresh_puzzle(kind: Kind) -> Puzzle {
 pub fn start(kind: Kind) {
   link.forget()
   unfinished.forget()
-  @round = Round(fresh_puzzle(kind))
-  (@throws, @draft, @wants_to_guess) = ([], Draft {}, false)
+  lay(afresh(fresh_puzzle(kind), none))
+}
+
+// Goes on from one of a day's results.
+pub fn move_on() {
+  if @stage == :uncovered and @day is some(today) { lay(afresh(today.thread(), today)) }
+}
+
+// The needles go on falling the way that was chosen.
+fn afresh(puzzle: Puzzle, today: Day?) -> Progress {
+  Progress { puzzle, day: today, is_one_way: @is_one_way, needle_angle: @needle_angle }
+}
+
+fn lay(next: Progress) {
+  (@round, @day) = (replayed(next), next.day)
+  (@throws, @draft, @wants_to_guess) = (next.throws, next.draft, next.wants_to_guess)
   @throwing.finish()
   @ending.finish()
 }
@@ -102,23 +121,28 @@ live progress = Progress {
   wants_to_guess: @wants_to_guess,
   is_one_way: @is_one_way,
   needle_angle: @needle_angle,
+  day: @day,
 }
 
 task keep_progress {
-  run while @is_under_way
+  run while @is_under_way and @day is none
   restart on @progress
 
   unfinished.keep(@progress)
 }
 
 fn progress_at_opening() -> Progress {
+  if link.linked_day() is some(number) {
+    return Progress { puzzle: Day(number).thread(), day: Day(number) }
+  }
+
   linked = link.linked_puzzle()
   unfinished.progress(linked) else Progress { puzzle: linked else fresh_puzzle(:skein) }
 }
 
 // Saved text can be edited, and a round refuses any throws beyond its handfuls.
 fn replayed(kept: Progress) -> Round {
-  var played = Round(kept.puzzle)
+  var played = Round(kept.puzzle, at_most: kept.day?.allowance())
   for Throw { block, fall } in kept.throws { _ = played.scatter(block, fall) }
   played
 }

@@ -1,4 +1,4 @@
-// A link to a puzzle, so that a friend can try the same thread.
+// A link to a puzzle or a day, so that a friend can try the same threads.
 import browser
 import router
 import widgets/toasts
@@ -7,13 +7,16 @@ import ./rules/puzzle { Kind, Number, Puzzle }
 // The puzzle that the page's address names, if it names one.
 pub fn linked_puzzle() -> Puzzle? {
   kind = try Kind.from_name(try router.query("kind"))
-  number = try Number.of(try (try router.query("thread")).to_int())
-  Puzzle { kind, number }
+  Puzzle { kind, number: try linked_number("thread") }
 }
 
-// Once the player has moved on, a reload shouldn't bring the linked thread back.
+pub fn linked_day() -> Number? { linked_number("day") }
+
+fn linked_number(name: Str) -> Number? { Number.of(try (try router.query(name)).to_int()) }
+
+// Once the player has moved on, a reload shouldn't bring the linked thread or day back.
 pub fn forget() {
-  if linked_puzzle() is not none { router.replace("?") }
+  if linked_puzzle() is not none or linked_day() is not none { router.replace("?") }
 }
 
 pub action share(shared: Puzzle) {

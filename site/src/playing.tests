@@ -7,7 +7,11 @@ import ./rules/puzzle { Kind }
 pub const canvas = css("canvas")
 
 pub fn open_game(kind: Kind = :skein, number: Int = 1, browser: Str = "tab") -> BrowserTab {
-  tab = open_tab("/?kind={kind.name}&thread={number}", browser: browser)
+  open_at("/?kind={kind.name}&thread={number}", browser: browser)
+}
+
+pub fn open_at(address: Str, browser: Str = "tab") -> BrowserTab {
+  tab = open_tab(address, browser: browser)
   tab.resize(1280, 800)
   tab.set_frame_rate(10)
   wait(300ms)

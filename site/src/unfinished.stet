@@ -3,6 +3,7 @@ import json { Json }
 import storage
 import ./rules/angle { Angle }
 import ./rules/cloth { Block }
+import ./rules/day { Day }
 import ./rules/draft { Draft }
 import ./rules/handful { Fall }
 import ./rules/puzzle { Puzzle }
@@ -11,7 +12,7 @@ pub data Throw { block: Block, fall: Fall }
 pub Throw is Json
 
 // This has only what the player chose. The same throws give the same needles, so no count is kept,
-// and nothing of the thread.
+// and nothing of the thread. `day` is the one that the round is part of.
 pub data Progress {
   puzzle: Puzzle,
   throws: List<Throw> = [],
@@ -19,6 +20,7 @@ pub data Progress {
   wants_to_guess: Bool = false,
   is_one_way: Bool = false,
   needle_angle: Angle = 0,
+  day: Day? = none,
 }
 
 pub Progress is Json

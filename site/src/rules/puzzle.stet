@@ -14,6 +14,11 @@ pub table Kind | title: Str       | handfuls: Int | hint: Str {
   thimble      | "A thimbleful"   | 3             | "Only three handfuls. Spread them thin, or leave some patches to your judgment."
 }
 
+// Loose skein's advice would spend too much of a day's pincushion.
+pub fn Kind.hint_in_day(self) -> Text {
+  if self == :skein { "{@hint.cut('.').0}." } else { @hint }
+}
+
 pub const highest_number = 99_999
 pub type Number = Int where 1 <= it <= highest_number
 

@@ -53,10 +53,18 @@ pub view Results(ending: Outcome, survey: Survey, played: Puzzle) {
       for lesson in lessons(ending, survey) { <li>{lesson}</li> }
     </ul>
     <footer>
-      <button on.click={game.start(played.kind)}>"Another like this"</button>
-      <button class="primary" on.click={game.start(played.kind.next())}>
-        "Next: {played.kind.next().title}"
-      </button>
+      if game.day is some(today) {
+        if not today.is_finished() {
+          <button class="primary" on.click={game.move_on()}>
+            "Next: {today.thread().kind.title}"
+          </button>
+        }
+      } else {
+        <button on.click={game.start(played.kind)}>"Another like this"</button>
+        <button class="primary" on.click={game.start(played.kind.next())}>
+          "Next: {played.kind.next().title}"
+        </button>
+      }
     </footer>
     <button class="ghost" on.click={link.share(played)}>
       <Icon name={icons.link}/>"Copy a link to this thread"

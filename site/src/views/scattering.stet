@@ -9,7 +9,7 @@ pub view Scattering() {
   <section class="step">
     <header>
       <h2>"Scatter needles"</h2>
-      <Pincushion/>
+      if game.day is none { <Pincushion/> }
     </header>
     <p>
       "Click a patch, or drag across several, to drop {handful.size} needles there. Each shows how many times the hidden thread crosses it."
@@ -46,9 +46,14 @@ view Pincushion() {
   left = game.round.handfuls_left
 
   <div class="pincushion">
-    <span aria-hidden="true">
-      for i in 0..game.round.puzzle.kind.handfuls { <i class.spent={i >= left}></i> }
-    </span>
+    <Pins left={left} size={game.round.handfuls}/>
     <span id="handfuls">"{left.with_noun("handful", "handfuls")} left"</span>
   </div>
+}
+
+// A pin for each handful, which fades once it's thrown.
+pub view Pins(left: Int, size: Int) {
+  <span class="pins" aria-hidden="true">
+    for i in 0..size { <i class.spent={i >= left}></i> }
+  </span>
 }

@@ -1,0 +1,50 @@
+// Steps that the tests of a day's work share.
+import test_tabs { BrowserTab, css }
+import ./playing { guess, open_at, scatter_all_over, text_of }
+
+// A thread's handfuls, what the notebook then says, the day's handfuls left, the guess and its
+// score.
+pub data Play { handfuls: Int, notebook: Text, left: Int, guess: (Int, Int, Text), score: Int }
+
+// This is playing well, on day No. 2.
+pub const good_plays: List<Play> = [
+  Play { handfuls: 5, notebook: "17.5 m", left: 25, guess: (159, 144, "D2"), score: 90 },
+  Play { handfuls: 5, notebook: "13.1 m", left: 20, guess: (149, 25, "A1"), score: 82 },
+  Play { handfuls: 5, notebook: "19.6 m", left: 15, guess: (153, 10, "E2"), score: 95 },
+  Play { handfuls: 6, notebook: "17.4 m", left: 9, guess: (212, 23, "B4"), score: 90 },
+  Play { handfuls: 6, notebook: "12.5 m", left: 3, guess: (127, 50, "E2"), score: 92 },
+  Play { handfuls: 3, notebook: "14.0 m", left: 0, guess: (128, 9, "B2"), score: 100 },
+]
+
+pub fn open_day(number: Int = 2, browser: Str = "tab") -> BrowserTab {
+  open_at("/?day={number}", browser: browser)
+}
+
+pub fn standing(tab: BrowserTab) -> Text { text_of(tab, "#place, #points, #handfuls, #allowance") }
+
+pub fn notebook_length(tab: BrowserTab) -> Text { text_of(tab, "#length .figure").cut_text(" ±").0 }
+
+pub fn cut_well(tab: BrowserTab, place: Int) {
+  (ribbon, grain, knot) = good_plays[place].guess
+  guess(tab, ribbon, grain, knot)
+}
+
+pub fn cut_poorly(tab: BrowserTab) { guess(tab, 128, 90, "A1") }
+
+// Skips the unwinding, and gives the score.
+pub fn see_result(tab: BrowserTab) -> Int {
+  tab.click("Skip to the result")
+  text_of(tab, "#score").cut(' ').0.to_int() else panic("there's no score")
+}
+
+pub fn move_on(tab: BrowserTab) { tab.click(css(".sheet footer button")) }
+
+// Plays one thread well, as far as its result. The first is at place 0.
+pub fn play_thread_well(tab: BrowserTab, place: Int) {
+  play = good_plays[place]
+  scatter_all_over(tab, play.handfuls)
+  expect notebook_length(tab) == play.notebook
+  expect text_of(tab, "#handfuls") == "{play.left} handfuls left in the day."
+  cut_well(tab, place)
+  expect see_result(tab) == play.score
+}
