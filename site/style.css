@@ -139,8 +139,12 @@ canvas.playable:focus-visible ~ .keys { display: block; }
 .sheet > .standing { gap: 0.3rem; padding-block: 0.6rem; }
 .sheet > .standing + .label { border-top: none; border-radius: 0; }
 .standing header { font-size: 0.85rem; }
+.standing p > span { display: block; }
 .standing .pins { justify-content: space-between; gap: 0; }
 .standing .pins i { width: 7px; height: 7px; }
+
+main.day-done { grid-template-columns: minmax(0, 30rem); justify-content: center; }
+.day-card tr { --row-background: var(--paper); }
 
 .falls { display: flex; align-items: center; gap: 0.6rem; }
 .falls .segmented { flex: none; }

@@ -10,7 +10,7 @@ import ./rules/pen
 import ./rules/puzzle
 import ./rules/round
 import ./rules/thread { Thread }
-import ./views/day { Standing }
+import ./views/day { Card, Standing }
 import ./views/guessing { Guessing }
 import ./views/ledger
 import ./views/masthead { Masthead }
@@ -41,9 +41,11 @@ view Page() {
     on.mount={double_click.ignore_strays(element)}
   >
     <Masthead/>
-    <main>
-      <div class="worktable"><Worktable/></div>
-      <div class="sheet light" tabindex="-1"><Sheet/></div>
+    <main class.day-done={game.card is not none}>
+      if game.card is none { <div class="worktable"><Worktable/></div> }
+      <div class="sheet light" tabindex="-1">
+        if game.card is some(finished) { <Card finished={finished}/> } else { <Sheet/> }
+      </div>
     </main>
     <Tooltips/>
     <ToastList/>

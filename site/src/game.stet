@@ -10,7 +10,7 @@ import ./rules/draft { Draft }
 import ./rules/geometry { Point }
 import ./rules/handful { Fall }
 import ./rules/outcome { Outcome }
-import ./rules/puzzle { Kind, Puzzle }
+import ./rules/puzzle { Kind, Number, Puzzle }
 import ./rules/round { Ribbon, Round }
 import ./rules/survey { Survey }
 import ./sound
@@ -39,6 +39,9 @@ pub live stage: Stage = if @round.guess is not none {
 }
 
 pub live is_under_way = @round.guess is none and not @round.readings.is_empty()
+
+// A finished day, once the player has gone on from its last result. It shows in place of the round.
+pub live card: Day? = if @stage != :uncovered and @day?.is_finished() == true { @day } else { none }
 
 // Every cut makes its thread seen, so after this round's, what matters is whether it was the first.
 var was_first_cut = false
@@ -87,14 +90,21 @@ pub fn cut() {
 
 pub fn skip_ending() { @ending.finish() }
 
-fn fresh_puzzle(kind: Kind) -> Puzzle {
-  Puzzle { kind, number: 1 + Random.below(puzzle.highest_number) }
-}
+fn fresh_number() -> Number { 1 + Random.below(puzzle.highest_number) }
+
+fn fresh_puzzle(kind: Kind) -> Puzzle { Puzzle { kind, number: fresh_number() } }
 
 pub fn start(kind: Kind) {
   link.forget()
   unfinished.forget()
   lay(afresh(fresh_puzzle(kind), none))
+}
+
+pub fn start_day() {
+  today = Day(fresh_number())
+  link.show_day(today.number)
+  unfinished.forget()
+  lay(afresh(today.thread(), today))
 }
 
 // Goes on from one of a day's results.

@@ -19,13 +19,21 @@ pub fn forget() {
   if linked_puzzle() is not none or linked_day() is not none { router.replace("?") }
 }
 
-pub action share(shared: Puzzle) {
+// With the day in the address, Back leads to it from another link.
+pub fn show_day(number: Number) { router.replace("?day={number}") }
+
+pub fn share(shared: Puzzle) {
+  copy_link("kind={shared.kind.name}&thread={shared.number}", "this thread, covered")
+}
+
+pub fn share_day(number: Number) { copy_link("day={number}", "this day, from its start") }
+
+action copy_link(query: Text, gift: Text) {
   skip if running
 
-  page = "{window.location.origin}{window.location.pathname}"
-  link = "{page}?kind={shared.kind.name}&thread={shared.number}"
+  link = "{window.location.origin}{window.location.pathname}?{query}"
   if await Clipboard.write(link) {
-    toasts.show("Copied. Whoever opens it gets this thread, covered.", kind: :success)
+    toasts.show("Copied. Whoever opens it gets {gift}.", kind: :success)
   } else {
     toasts.show("This browser wouldn't copy it. The link is {link}", kind: :warning, duration: 0s)
   }

@@ -22,6 +22,9 @@ pub fn open_day(number: Int = 2, browser: Str = "tab") -> BrowserTab {
 
 pub fn standing(tab: BrowserTab) -> Text { text_of(tab, "#place, #points, #handfuls, #allowance") }
 
+pub const at_start =
+  "Thread 1 of 6 | 0 points so far | 30 handfuls left in the day. | This thread may take 12."
+
 pub fn notebook_length(tab: BrowserTab) -> Text { text_of(tab, "#length .figure").cut_text(" ±").0 }
 
 pub fn cut_well(tab: BrowserTab, place: Int) {
@@ -48,3 +51,35 @@ pub fn play_thread_well(tab: BrowserTab, place: Int) {
   cut_well(tab, place)
   expect see_result(tab) == play.score
 }
+
+// Plays these threads well, and goes on from each.
+pub fn play_well(tab: BrowserTab, from: Int = 0, to: Int = 6) {
+  for place in from..to {
+    play_thread_well(tab, place)
+    move_on(tab)
+  }
+}
+
+// Cuts this many threads with no needles and the poor guess, and goes on from each.
+pub fn hurry_through(tab: BrowserTab, threads: Int) {
+  for _ in 0..threads {
+    cut_poorly(tab)
+    _ = see_result(tab)
+    move_on(tab)
+  }
+}
+
+pub fn card(tab: BrowserTab) -> List<Text> {
+  tab.texts(css(".day-card :is(#score, tbody tr, #unspent)"))
+}
+
+pub const good_card: List<Text> = [
+  "549 of 600",
+  "Loose skein 5 90",
+  "Combed 5 82",
+  "Crowded corner 5 95",
+  "Three knots 6 90",
+  "Crossed combs 6 92",
+  "A thimbleful 3 100",
+  "0 handfuls unspent.",
+]

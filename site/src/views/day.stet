@@ -1,6 +1,11 @@
-// How a day's work stands.
+// How a day's work stands, and its card at the end.
+import fields
+import icons { Icon }
+import extra/data_table
 import ../game
+import ../link
 import ../rules/day { Day }
+import ../rules/puzzle { Kind }
 import ../rules/round { Round }
 import ./scattering { Pins }
 
@@ -18,7 +23,7 @@ pub view Standing(today: Day) {
     <p>
       <span id="handfuls">"{left.with_noun("handful", "handfuls")} left in the day."</span>
       if game.stage != :uncovered {
-        " " <span id="allowance">"This thread may take {allowance(game.round)}."</span>
+        <span id="allowance">"This thread may take {allowance(game.round)}."</span>
       }
     </p>
   </section>
@@ -31,4 +36,41 @@ fn allowance(shown: Round) -> Text {
     (left, true) => "{left}"
     (left, false) => "{left} more"
   }
+}
+
+pub data Line { thread: Text, handfuls: Int, score: Int }
+pub Line is fields.Fields
+
+fn lines_of(finished: Day) -> List<Line> {
+  List.filled_by(finished.cuts.size, i => Line {
+    thread: Kind.all[i].title,
+    handfuls: finished.cuts[i].handfuls,
+    score: finished.cuts[i].points,
+  })
+}
+
+pub view Card(finished: Day) {
+  live lines = lines_of(finished)
+  live columns = [
+    data_table.column("thread", "Thread", sortable: false),
+    data_table.column("handfuls", "Handfuls", sortable: false, numeric: true),
+    data_table.column("score", "Score", sortable: false, numeric: true),
+  ]
+  live table = data_table.table(@lines, line => line.thread, @columns)
+
+  <section class="label">
+    <header><h2>"A day's work"</h2><span>"No. {finished.number}"</span></header>
+  </section>
+  <section class="day-card">
+    <header role="status">
+      <h2>"The day's total"</h2>
+      <span id="score">{finished.total()}<small>" of {day.most_points}"</small></span>
+    </header>
+    <data_table.Table table={@table} label="The day's threads" cards={false}/>
+    <p id="unspent">"{finished.unspent().with_noun("handful", "handfuls")} unspent."</p>
+    <footer><button class="primary" on.click={game.start_day()}>"Another day"</button></footer>
+    <button class="ghost" on.click={link.share_day(finished.number)}>
+      <Icon name={icons.link}/>"Copy a link to this day"
+    </button>
+  </section>
 }

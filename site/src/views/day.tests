@@ -1,7 +1,8 @@
 import test_tabs { css, wait }
 import ../playing { canvas, open_at, open_game, scatter_all_over, text_of, throw }
 import ../playing_days {
-  cut_poorly, move_on, notebook_length, open_day, play_thread_well, see_result, standing,
+  at_start, card, cut_poorly, good_card, hurry_through, move_on, play_well, notebook_length,
+  open_day, play_thread_well, see_result, standing,
 }
 import ../rules/puzzle { Kind }
 
@@ -12,8 +13,7 @@ test "a day opens at its first thread, and each result leads only to the next" {
   tab = open_day()
   expect text_of(tab, ".label header > *, .label p")
     == "Loose skein | No. 2 | An easy wander with one knot in it."
-  expect standing(tab)
-    == "Thread 1 of 6 | 0 points so far | 30 handfuls left in the day. | This thread may take 12."
+  expect standing(tab) == at_start
 
   play_thread_well(tab, 0)
   expect standing(tab) == "Thread 1 of 6 | 90 points so far | 25 handfuls left in the day."
@@ -63,7 +63,40 @@ test "throwing every handful early leaves the last three threads with none" {
   }
 
   expect taken == [12, 12, 6, 0, 0, 0] and scores == [14, 33, 20, 0, 53, 50]
-  expect text_of(tab, "#points") == "170 points so far"
+  expect tab.texts(css(".sheet footer button")) == ["See the day"]
+  move_on(tab)
+  expect card(tab)[..3] == ["170 of 600", "Loose skein 12 14", "Combed 12 33"]
+}
+
+test "a day that's played well ends with its card, whose link gives a friend the day from its start" {
+  set_time_limit(3m)
+  tab = open_day()
+  play_well(tab)
+  expect card(tab) == good_card
+  tab.click("Copy a link to this day")
+  (_, query) = (tab.copied() else "").cut('?')
+  expect query == "day=2"
+
+  friend = open_at("/?{query else ""}", browser: "friend")
+  expect friend.is_visible("A long thread lies tangled under this cloth.")
+  expect text_of(friend, ".label span") == "No. 2" and standing(friend) == at_start
+}
+
+test "unspent handfuls earn nothing, and Another day begins with 30 again" {
+  set_time_limit(2m)
+  tab = open_day()
+  hurry_through(tab, 5)
+  expect text_of(tab, "#handfuls, #allowance, .label h2")
+    == "30 handfuls left in the day. | This thread may take 3. | A thimbleful"
+  scatter_all_over(tab, 3)
+  expect text_of(tab, "#allowance, .step h2") == "This thread may take no more. | Make your guess"
+  hurry_through(tab, 1)
+  expect card(tab)[0] == "170 of 600"
+  expect card(tab)[5..] == ["Crossed combs 0 53", "A thimbleful 3 50", "27 handfuls unspent."]
+
+  tab.click("Another day")
+  number = text_of(tab, ".label span").replace("No. ", "")
+  expect standing(tab) == at_start and number != "2" and tab.address() == "/?day={number}"
 }
 
 test "the same throws and guess give the same needles, notebook and result as on a thread alone" {

@@ -16,9 +16,11 @@ pub view Masthead() {
     <button class="ghost" aria-label="Threads" on.click={@opened = :threads}>
       <Icon name={icons.spool}/><span class="wide-only">"Threads"</span>
     </button>
-    <button class="ghost" aria-label="Ledger" on.click={@opened = :ledger}>
-      <Icon name={icons.table}/><span class="wide-only">"Ledger"</span>
-    </button>
+    if game.card is none {
+      <button class="ghost" aria-label="Ledger" on.click={@opened = :ledger}>
+        <Icon name={icons.table}/><span class="wide-only">"Ledger"</span>
+      </button>
+    }
     <button class="ghost" aria-label="How it works" on.click={@opened = :help}>
       <Icon name={icons.circle_question_mark}/><span class="wide-only">"How it works"</span>
     </button>

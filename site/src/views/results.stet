@@ -54,11 +54,9 @@ pub view Results(ending: Outcome, survey: Survey, played: Puzzle) {
     </ul>
     <footer>
       if game.day is some(today) {
-        if not today.is_finished() {
-          <button class="primary" on.click={game.move_on()}>
-            "Next: {today.thread().kind.title}"
-          </button>
-        }
+        <button class="primary" on.click={game.move_on()}>
+          if today.is_finished() { "See the day" } else { "Next: {today.thread().kind.title}" }
+        </button>
       } else {
         <button on.click={game.start(played.kind)}>"Another like this"</button>
         <button class="primary" on.click={game.start(played.kind.next())}>
