@@ -140,6 +140,7 @@ canvas.playable:focus-visible ~ .keys { display: block; }
 .sheet > .standing + .label { border-top: none; border-radius: 0; }
 .standing header { font-size: 0.85rem; }
 .standing p > span { display: block; }
+.standing p.seen { color: #96330f; }
 .standing .pins { justify-content: space-between; gap: 0; }
 .standing .pins i { width: 7px; height: 7px; }
 
@@ -216,6 +217,7 @@ dialog.paper:has(.ledger) { width: min(56rem, 100vw - 1rem); }
 
 .threads { display: grid; grid-template-columns: repeat(auto-fit, minmax(16rem, 1fr)); gap: 0.6rem; }
 .threads button { display: grid; grid-template-columns: 1fr auto; align-content: start; align-items: baseline; gap: 0.25rem; padding: 0.75rem 0.9rem; border: 1.5px dashed #c3b28e; border-radius: 0.5rem; text-align: left; white-space: normal; }
+.threads button:last-child { grid-column: 1 / -1; }
 .threads button:hover { border-color: var(--thread); background: #fdf8ec; }
 .threads strong { font: 600 1.1rem var(--font-heading); }
 .threads .best { color: var(--ribbon); font-size: 0.8rem; }

@@ -158,7 +158,8 @@ test "however rounds overlap, the best scores are those of each browser's first 
       // Later ribbons are nearer the truth, so a cut that shouldn't count is likely to show.
       points = cut(seat.tab, 80 + 10 * cuts.size, 144, "D2")
       cuts.push(Cut { browser: seat.browser, thread: seat.thread, points })
-      expect best_scores(seat.tab) == Kind.all.map(kind => plain_best(cuts, seat.browser, kind))
+      bests = Kind.all.map(kind => plain_best(cuts, seat.browser, kind))
+      expect best_scores(seat.tab) == bests + ["Not tried"]
     } else {
       (seat.thread, seat.was_first) = (threads[rng.below(threads.size)], none)
       seat.tab.visit("/?kind={seat.thread.kind.name}&thread={seat.thread.number}")

@@ -83,9 +83,11 @@ pub fn cut() {
   @ending.start()
   sound.play_snip()
   if @outcome is some(outcome) { @was_first_cut = best.record(@round.puzzle, outcome.score()) }
-  if edit @day is some(today) {
-    if not today.record(@round, @was_first_cut) { panic("this isn't the day's round") }
-  }
+
+  var today = @day else return
+  if not today.record(@round, @was_first_cut) { panic("this isn't the day's round") }
+  if today.is_finished() { best.record_day(today) }
+  @day = today
 }
 
 pub fn skip_ending() { @ending.finish() }

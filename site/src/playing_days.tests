@@ -83,3 +83,14 @@ pub const good_card: List<Text> = [
   "A thimbleful 3 100",
   "0 handfuls unspent.",
 ]
+
+pub fn shows_days_line(tab: BrowserTab) -> Bool {
+  tab.is_visible(
+    "You've seen one of these threads before, so this day doesn't count toward your best."
+  )
+}
+
+pub fn choose(tab: BrowserTab, title: Str) {
+  tab.click("Threads")
+  tab.click(css(".threads strong", text: title))
+}

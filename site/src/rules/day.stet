@@ -3,6 +3,7 @@ import json { Json }
 import ./outcome { Outcome }
 import ./puzzle { Kind, Number, Puzzle }
 import ./round { Round }
+import ./scores { Scores }
 
 pub const handfuls = 30
 pub const thread_count = Kind.all.size
@@ -111,4 +112,32 @@ pub fn Day.record(edit self, played: Round, was_first: Bool) -> Bool {
   })
 
   true
+}
+
+// Whether the day can still set a best, given the threads that this browser has seen.
+pub fn Day.can_count(self, known: Scores) -> Bool {
+  spec was_repeat = any cut in @cuts { not cut.was_first }
+  spec will_repeat = any kind: Kind {
+    Int(kind) >= @cuts.size and known.has_seen(Puzzle { kind, number: @number })
+  }
+
+  claim result == not (was_repeat or will_repeat)
+
+  @cuts.all(cut => cut.was_first)
+    and not Kind.all[@cuts.size..].any(kind => known.has_seen(Puzzle { kind, number: @number }))
+}
+
+// What the best day is, once this one has been taken into account.
+pub fn Day.best_after(self, best: Int?) -> Int? {
+  claim if @cuts.size == 6 and every cut in @cuts { cut.was_first } {
+    result == max(@total(), best else 0)
+  } else {
+    result == best
+  }
+
+  // The best day never falls, and never rises by a day that the page said didn't count.
+  claim if best is some(earlier) { (result else -1) >= earlier }
+  claim every known: Scores { @can_count(known) or result == best }
+
+  if @is_finished() and @cuts.all(cut => cut.was_first) { max(@total(), best else 0) } else { best }
 }

@@ -2,6 +2,7 @@
 import fields
 import icons { Icon }
 import extra/data_table
+import ../best
 import ../game
 import ../link
 import ../rules/day { Day }
@@ -26,7 +27,16 @@ pub view Standing(today: Day) {
         <span id="allowance">"This thread may take {allowance(game.round)}."</span>
       }
     </p>
+    <Uncounted today={today}/>
   </section>
+}
+
+view Uncounted(today: Day) {
+  if not best.can_count(today) {
+    <p class="seen" role="status">
+      "You've seen one of these threads before, so this day doesn't count toward your best."
+    </p>
+  }
 }
 
 fn allowance(shown: Round) -> Text {
@@ -60,6 +70,7 @@ pub view Card(finished: Day) {
 
   <section class="label">
     <header><h2>"A day's work"</h2><span>"No. {finished.number}"</span></header>
+    <Uncounted today={finished}/>
   </section>
   <section class="day-card">
     <header role="status">

@@ -1,12 +1,19 @@
-// The list of kinds of thread to choose from.
+// The list of kinds of thread to choose from, and a day's work.
 import widgets/dialog { Dialog }
 import ../best
 import ../game
+import ../rules/day
 import ../rules/puzzle { Kind }
 
+type Choice = one_thread(Kind) | whole_day
+
 pub view Threads(on.close) {
-  fn choose(kind: Kind) {
-    game.start(kind)
+  fn choose(choice: Choice) {
+    match choice {
+      :one_thread(kind) => game.start(kind)
+      :whole_day => game.start_day()
+    }
+
     on.close()
   }
 
@@ -18,15 +25,30 @@ pub view Threads(on.close) {
     </p>
     <div class="threads">
       for kind in Kind.all {
-        <button class="plain" on.click={choose(kind)}>
-          <strong>{kind.title}</strong>
-          <span class="best">
-            if best.score(kind) is some(points) { "Best {points}" } else { "Not tried" }
-          </span>
-          <span class="note">{kind.hint}</span>
-        </button>
+        <Entry
+          title={kind.title}
+          record={best.score(kind)}
+          hint={kind.hint}
+          on.choose={choose(:one_thread(kind))}
+        />
       }
+      <Entry
+        title="A day's work"
+        record={best.day_total()}
+        hint="One thread of each kind, with {day.handfuls} handfuls to share among them."
+        on.choose={choose(:whole_day)}
+      />
     </div>
     <footer><button on.click={on.close()}>"Close"</button></footer>
   </Dialog>
+}
+
+view Entry(title: Str, record: Int?, hint: Str, on.choose) {
+  <button class="plain" on.click={on.choose()}>
+    <strong>{title}</strong>
+    <span class="best">
+      if record is some(points) { "Best {points}" } else { "Not tried" }
+    </span>
+    <span class="note">{hint}</span>
+  </button>
 }

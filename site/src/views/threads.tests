@@ -1,4 +1,5 @@
 import test_tabs { css, open_tab }
+import ../playing_days
 import ../playing { best_scores, guess, open_game, text_of, throw }
 
 with test_tabs
@@ -8,7 +9,7 @@ test "the best score is kept through a reload, and a worse one doesn't replace i
   guess(tab, 140, 170, "C3")
   tab.visit("/?kind=skein&thread=2")
   guess(tab, 128, 90, "A1")
-  expect best_scores(tab) == ["Best 47"] + List<Text>.filled(5, "Not tried")
+  expect best_scores(tab) == ["Best 47"] + List<Text>.filled(6, "Not tried")
   tab.visit("/?kind=skein&thread=3")
   guess(tab, 106, 162, "A1")
   expect best_scores(tab)[0] == "Best 75"
@@ -67,4 +68,18 @@ test "Next goes on to the next kind, and a copied link leads to the same thread"
 test "a broken link opens an ordinary first thread" {
   tab = open_tab(each("/?kind=combed&thread=0", "/?kind=wool&thread=5", "/?kind=combed&thread=x"))
   expect text_of(tab, ".label h2") == "Loose skein"
+}
+
+test "the list ends with a day's work, which starts a day at random" {
+  tab = open_game()
+  var numbers = Set<Text>()
+  for _ in 0..2 {
+    tab.click("Threads")
+    expect tab.texts(css(".threads strong"))[6..] == ["A day's work"]
+    tab.click(css(".threads strong", text: "A day's work"))
+    expect playing_days.standing(tab) == playing_days.at_start and tab.count(css("dialog")) == 0
+    numbers.add(text_of(tab, ".label span"))
+  }
+
+  expect numbers.size == 2
 }

@@ -1,0 +1,83 @@
+import test_tabs { BrowserTab, wait }
+import ./playing { best_scores, open_game }
+import ./playing_days {
+  card, choose, cut_poorly, good_card, hurry_through, move_on, open_day, play_thread_well,
+  play_well, see_result, shows_days_line,
+}
+import ./rules/puzzle { Kind }
+
+with test_tabs
+
+fn shows_threads_line(tab: BrowserTab) -> Bool {
+  tab.is_visible("You've seen this thread before, so this round doesn't count toward your best.")
+}
+
+test "a day with a thread that was seen says so throughout, and only its other threads count" {
+  set_time_limit(3m)
+  tab = open_game(kind: :decoys, number: 2)
+  cut_poorly(tab)
+  expect see_result(tab) == 0
+  tab.visit("/?day=2")
+  for place, kind in Kind.all {
+    expect shows_days_line(tab) and shows_threads_line(tab) == (kind == :decoys)
+    play_thread_well(tab, place)
+    expect shows_days_line(tab) and shows_threads_line(tab) == (kind == :decoys)
+    move_on(tab)
+  }
+
+  expect card(tab) == good_card and shows_days_line(tab) and not shows_threads_line(tab)
+  expect best_scores(tab) == [90, 82, 95, 0, 92, 100].map(it => "Best {it}") + ["Not tried"]
+}
+
+test "another tab's cut spoils a day only if the day has still to cut that thread" {
+  set_time_limit(3m)
+  (kind, is_spoiled, bests) =
+    each((Kind.thimble, true, "Best 50, Not tried"), (Kind.skein, false, "Best 100, Best 549"))
+  tab = open_day()
+  play_well(tab, to: 4)
+  play_thread_well(tab, 4)
+  cut_poorly(open_game(kind: kind, number: 2))
+  expect shows_days_line(tab) == is_spoiled
+  move_on(tab)
+  play_well(tab, from: 5)
+  expect card(tab) == good_card and shows_days_line(tab) == is_spoiled
+  expect best_scores(tab)[5..].join(", ") == bests
+}
+
+test "a total is recorded at the sixth cut, and a worse day doesn't replace a better" {
+  set_time_limit(2m)
+  (earlier, later) = each(("169", "Best 170"), ("171", "Best 171"))
+  tab = open_day()
+  tab.store(:local, "best-day", earlier)
+  hurry_through(tab, 5)
+  expect best_scores(tab)[6] == "Best {earlier}"
+  cut_poorly(tab)
+  expect best_scores(tab)[6] == later
+  expect best_scores(open_game())[6] == later
+}
+
+test "of two tabs that race through one day, neither counts once each has been second" {
+  set_time_limit(3m)
+  (first, second) = (open_day(), open_day())
+  hurry_through(first, 1)
+  expect shows_days_line(second) and not shows_days_line(first)
+  hurry_through(second, 2)
+  expect shows_days_line(first)
+  hurry_through(first, 5)
+  hurry_through(second, 4)
+  for tab in [first, second] {
+    expect card(tab)[0] == "170 of 600"
+      and shows_days_line(tab)
+      and best_scores(tab)[6] == "Not tried"
+  }
+}
+
+test "a day doesn't count in a tab that never heard of the first cut of its last thread" {
+  set_time_limit(2m)
+  (other, asleep) = (open_game(kind: :thimble, number: 2, browser: "other"), open_day())
+  cut_poorly(other)
+  hurry_through(asleep, 5)
+  asleep.store(:local, "best-scores", other.stored(:local, "best-scores"), is_heard: false)
+  hurry_through(asleep, 1)
+  expect shows_days_line(asleep) and best_scores(asleep)[6] == "Not tried"
+}
