@@ -65,6 +65,7 @@ pub fn set_needle_angle(chosen: Angle) { @needle_angle = chosen }
 pub fn scatter(block: Block) {
   if not @round.scatter(block, @fall) { return }
   @throws.push(Throw { block, fall: @fall })
+  if @day is not none { unfinished.forget_round() }
   @throwing.start()
   sound.play_handful(@round.last_handful())
 }
@@ -79,7 +80,7 @@ pub fn pin_knot(point: Point) { @draft.knot = point }
 pub fn cut() {
   guess = @draft.finished() else return
   if not @round.cut(guess) { return }
-  unfinished.forget()
+  unfinished.forget_round()
   @ending.start()
   sound.play_snip()
   if @outcome is some(outcome) { @was_first_cut = best.record(@round.puzzle, outcome.score()) }
@@ -98,58 +99,62 @@ fn fresh_puzzle(kind: Kind) -> Puzzle { Puzzle { kind, number: fresh_number() } 
 
 pub fn start(kind: Kind) {
   link.forget()
-  unfinished.forget()
-  lay(afresh(fresh_puzzle(kind), none))
+  unfinished.leave(@day?.number)
+  lay(Progress { puzzle: fresh_puzzle(kind) })
 }
 
 pub fn start_day() {
-  today = Day(fresh_number())
-  link.show_day(today.number)
-  unfinished.forget()
-  lay(afresh(today.thread(), today))
+  number = fresh_number()
+  link.show_day(number)
+  unfinished.leave(@day?.number)
+  lay(unfinished.day_progress(number))
 }
 
-// Goes on from one of a day's results.
+// Goes on from one of a day's results, to where a reload would.
 pub fn move_on() {
-  if @stage == :uncovered and @day is some(today) { lay(afresh(today.thread(), today)) }
+  if @stage == :uncovered and @day is not none { lay(@progress) }
 }
 
-// The needles go on falling the way that was chosen.
-fn afresh(puzzle: Puzzle, today: Day?) -> Progress {
-  Progress { puzzle, day: today, is_one_way: @is_one_way, needle_angle: @needle_angle }
-}
-
-fn lay(next: Progress) {
+// The needles go on falling the way that was last chosen.
+fn lay(take next: Progress) {
   (@round, @day) = (replayed(next), next.day)
   (@throws, @draft, @wants_to_guess) = (next.throws, next.draft, next.wants_to_guess)
   @throwing.finish()
   @ending.finish()
 }
 
-live progress = Progress {
-  puzzle: @round.puzzle,
-  throws: @throws,
-  draft: @draft,
-  wants_to_guess: @wants_to_guess,
-  is_one_way: @is_one_way,
-  needle_angle: @needle_angle,
-  day: @day,
+// What a reload should bring back. Once a day's thread is cut, that's its next one.
+live progress = {
+  settings = Progress {
+    puzzle: @day?.thread() else @round.puzzle,
+    day: @day,
+    is_one_way: @is_one_way,
+    needle_angle: @needle_angle,
+  }
+
+  if @stage == :uncovered {
+    settings
+  } else {
+    Progress { ..settings, throws: @throws, draft: @draft, wants_to_guess: @wants_to_guess }
+  }
 }
 
 task keep_progress {
-  run while @is_under_way and @day is none
+  run while @is_under_way or @day is not none
   restart on @progress
 
   unfinished.keep(@progress)
 }
 
 fn progress_at_opening() -> Progress {
-  if link.linked_day() is some(number) {
-    return Progress { puzzle: Day(number).thread(), day: Day(number) }
+  if link.linked_day() is some(number) { return unfinished.day_progress(number) }
+  linked = link.linked_puzzle()
+  if unfinished.progress(linked) is some(kept) { return kept }
+  if linked is none and unfinished.latest_day() is some(number) {
+    return unfinished.day_progress(number)
   }
 
-  linked = link.linked_puzzle()
-  unfinished.progress(linked) else Progress { puzzle: linked else fresh_puzzle(:skein) }
+  Progress { puzzle: linked else fresh_puzzle(:skein) }
 }
 
 // Saved text can be edited, and a round refuses any throws beyond its handfuls.

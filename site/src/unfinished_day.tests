@@ -1,0 +1,102 @@
+import test_tabs { BrowserTab, css, open_blank_tab, wait }
+import ./playing { best_scores, open_game, scatter_all_over, text_of, throw }
+import ./playing_days {
+  at_start, card, choose, cut_poorly, cut_well, good_card, hurry_through, open_day, play_well,
+  see_result, move_on, shows_days_line, standing,
+}
+
+with test_tabs
+
+fn needle_count(tab: BrowserTab) -> Int {
+  tab.click("Ledger")
+  counts = tab.texts(css(".ledger td.counts")).sum(it => it.words().list().size)
+  tab.click("Close")
+  counts
+}
+
+test "a reload keeps the round in hand, goes on from a cut, and gives the same card" {
+  set_time_limit(3m)
+  tab = open_day()
+  always(
+    () => not shows_days_line(tab),
+    () => {
+      play_well(tab, to: 1)
+      scatter_all_over(tab, 2)
+      tab.reload()
+      expect needle_count(tab) == 24
+      expect text_of(tab, "#points, #handfuls") == "90 points so far | 23 handfuls left in the day."
+
+      scatter_all_over(tab, 3)
+      cut_well(tab, 1)
+      expect tab.is_visible("The thread unwinds…")
+      tab.reload()
+      expect text_of(tab, ".label h2") == "Crowded corner"
+      expect tab.is_visible("A long thread lies tangled under this cloth.")
+      expect standing(tab)
+        == "Thread 3 of 6 | 172 points so far | 20 handfuls left in the day. | This thread may take 10."
+
+      play_well(tab, from: 2)
+      before = tab.screen()
+      tab.reload()
+      expect tab.screen() == before and card(tab) == good_card
+    },
+  )
+
+  expect best_scores(tab)[6] == "Best 549"
+}
+
+test "a reload after the sixth cut goes on to the card" {
+  set_time_limit(2m)
+  tab = open_day()
+  hurry_through(tab, 5)
+  cut_well(tab, 5)
+  tab.reload()
+  expect card(tab)[0] == "220 of 600" and best_scores(tab)[6] == "Best 220"
+}
+
+test "a day from the list is kept from its start, and by its own link or by none" {
+  tab = open_game()
+  scatter_all_over(tab, 1)
+  choose(tab, "A day's work")
+  number = text_of(tab, ".label span").replace("No. ", "")
+  tab.reload()
+  expect standing(tab) == at_start and text_of(tab, ".label span") == "No. {number}"
+
+  scatter_all_over(tab, 1)
+  tab.click("Make your guess")
+  throw(tab, "B2", "B2")
+  before = text_of(tab, ".sheet")
+  for address in ["/?day={number}", "/", "/?day=0", "/?kind=combed&thread=9&day={number}"] {
+    tab.visit(address)
+    expect text_of(tab, ".sheet") == before
+  }
+}
+
+test "playing another link in a day's tab doesn't refill its pincushion" {
+  tab = open_day()
+  scatter_all_over(tab, 3)
+  tab.visit(each("/?day=3", "/?kind=skein&thread=2", "/?kind=combed&thread=9"))
+  expect text_of(tab, "#length .figure") == "Unknown"
+  scatter_all_over(tab, 1)
+  if each(false, true) { cut_poorly(tab) }
+
+  tab.visit("/?day=2")
+  expect text_of(tab, "#handfuls") == "27 handfuls left in the day." and needle_count(tab) == 36
+}
+
+test "a half-played round from before there were days is kept, until a day is played in its tab" {
+  tab = open_blank_tab()
+  tab.store(
+    :tab,
+    "unfinished-round",
+    `{"puzzle":{"kind":"corner","number":7},"throws":[{"block":{"start":{"column":0,"row":0},"end":{"column":5,"row":3}},"fall":"any_way"}],"draft":{"ribbon":0,"grain":90},"wants_to_guess":false,"is_one_way":false,"needle_angle":0}`,
+  )
+  tab.visit("/?day=2")
+  expect standing(tab) == at_start
+  tab.visit("/")
+  expect text_of(tab, ".label header > *, #handfuls") == "Crowded corner | No. 7 | 9 handfuls left"
+  tab.visit("/?day=2")
+  scatter_all_over(tab, 1)
+  tab.visit("/")
+  expect text_of(tab, "#handfuls") == "29 handfuls left in the day."
+}
