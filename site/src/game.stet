@@ -115,6 +115,12 @@ pub fn move_on() {
   if @stage == :uncovered and @day is not none { lay(@progress) }
 }
 
+// Back can show a page just as it was left, though its day has since been played by another link.
+pub fn catch_up() {
+  kept = unfinished.day_progress(@day?.number else return)
+  if kept != @progress { lay(kept) }
+}
+
 // The needles go on falling the way that was last chosen.
 fn lay(take next: Progress) {
   (@round, @day) = (replayed(next), next.day)

@@ -2,6 +2,7 @@
 // reload.
 import json { Json }
 import storage
+import ./game
 import ./rules/angle { Angle }
 import ./rules/cloth { Block }
 import ./rules/day { Day }
@@ -38,7 +39,8 @@ pub fn progress(linked: Puzzle?) -> Progress? {
 // `latest` is the one that was last on the page, unless the player has since chosen a thread.
 data Days is Json { all: List<Progress> = [], latest: Number? = none }
 
-live saved_days = storage.slot("unfinished-days", Days {}, area: :tab)
+live saved_days =
+  storage.slot("unfinished-days", Days {}, area: :tab, on.outside_change: game.catch_up())
 
 // A day as it was kept, or else at its start.
 pub fn day_progress(number: Number) -> Progress {
