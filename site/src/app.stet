@@ -1,4 +1,5 @@
 import browser
+import widgets/dialog { ConfirmDialog }
 import widgets/toasts { ToastList }
 import widgets/tooltips { Tooltips }
 import ./double_click
@@ -47,6 +48,7 @@ view Page() {
         if game.card is some(finished) { <Card finished={finished}/> } else { <Sheet/> }
       </div>
     </main>
+    <div class="paper light"><ConfirmDialog/></div>
     <Tooltips/>
     <ToastList/>
   </div>

@@ -40,6 +40,10 @@ pub live stage: Stage = if @round.guess is not none {
 
 pub live is_under_way = @round.guess is none and not @round.readings.is_empty()
 
+// From a day's first throw or cut until its sixth cut.
+pub live is_mid_day =
+  @day is some(today) and not today.is_finished() and (@is_under_way or not today.cuts.is_empty())
+
 // A finished day, once the player has gone on from its last result. It shows in place of the round.
 pub live card: Day? = if @stage != :uncovered and @day?.is_finished() == true { @day } else { none }
 

@@ -94,3 +94,10 @@ pub fn choose(tab: BrowserTab, title: Str) {
   tab.click("Threads")
   tab.click(css(".threads strong", text: title))
 }
+
+pub fn needle_count(tab: BrowserTab) -> Int {
+  tab.click("Ledger")
+  counts = tab.texts(css(".ledger td.counts")).sum(it => it.words().list().size)
+  tab.click("Close")
+  counts
+}

@@ -2,17 +2,10 @@ import test_tabs { BrowserTab, css, open_blank_tab, wait }
 import ./playing { best_scores, open_game, scatter_all_over, text_of, throw }
 import ./playing_days {
   at_start, card, choose, cut_poorly, cut_well, good_card, hurry_through, open_day, play_well,
-  see_result, move_on, shows_days_line, standing,
+  see_result, needle_count, shows_days_line, standing,
 }
 
 with test_tabs
-
-fn needle_count(tab: BrowserTab) -> Int {
-  tab.click("Ledger")
-  counts = tab.texts(css(".ledger td.counts")).sum(it => it.words().list().size)
-  tab.click("Close")
-  counts
-}
 
 test "a reload keeps the round in hand, goes on from a cut, and gives the same card" {
   set_time_limit(3m)

@@ -7,14 +7,28 @@ import ../rules/puzzle { Kind }
 
 type Choice = one_thread(Kind) | whole_day
 
+fn confirm_leaving() -> Bool {
+  await dialog.confirm(
+    "Leave this day?",
+    detail: "It won't get a total, and the threads that you've cut stay seen.",
+    accept: "Leave",
+    decline: "Keep playing",
+    is_destructive: true,
+  )
+}
+
 pub view Threads(on.close) {
-  fn choose(choice: Choice) {
-    match choice {
-      :one_thread(kind) => game.start(kind)
-      :whole_day => game.start_day()
+  action choose(choice: Choice) {
+    skip if running
+
+    if not game.is_mid_day or await confirm_leaving() {
+      match choice {
+        :one_thread(kind) => game.start(kind)
+        :whole_day => game.start_day()
+      }
     }
 
-    on.close()
+    await on.close()
   }
 
   <Dialog class="paper light" aria-label="Choose a thread" on.close={on.close()}>
