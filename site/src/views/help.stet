@@ -1,5 +1,6 @@
 // Explains the game, with a small picture whose counts are worked out by the game's own rules.
 import widgets/dialog { Dialog }
+import ../rules/day
 import ../rules/geometry { Point }
 import ../rules/needle { Needle }
 import ../rules/score { Part }
@@ -57,6 +58,10 @@ pub view Help(on.close) {
       <dt>"Knot"<small>"{Part.knot.most} points"</small></dt>
       <dd>
         "This is the circle, 8 cm across, that has the most thread in it. Look for a cluster of bright needles."
+      </dd>
+      <dt>"A day's work"<small>"{day.most_points} points"</small></dt>
+      <dd>
+        "This is one thread of each kind, in order, with no going back. The six share {day.handfuls} handfuls, and none may take more than its kind allows. Whatever you throw now, you won't have later, and unspent handfuls earn nothing. The total counts toward your best only if you hadn't seen any of the six."
       </dd>
     </dl>
     <footer><button class="primary" on.click={on.close()}>"Back to the cloth"</button></footer>

@@ -23,3 +23,10 @@ test "the help explains the trap of looking again only where it's bright" {
   tab.click("How it works")
   expect tab.has_text(css("dialog"), "Looking again only where it's bright pulls the total down")
 }
+
+test "the help explains a day's work" {
+  tab = open_game()
+  tab.click("How it works")
+  expect tab.texts(css(".explained dt")).last() == "A day's work 600 points"
+  expect tab.has_text(css("dialog"), "The six share 30 handfuls")
+}
