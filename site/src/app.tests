@@ -1,5 +1,6 @@
 import test_tabs { css, open_tab, wait }
 import ./playing { canvas, guess, open_game, throw }
+import ./playing_days { choose, hurry_through, open_day }
 
 with test_tabs
 
@@ -61,4 +62,34 @@ test "in a window of any size, the picture leaves a finger's breadth to scroll b
   }
 
   expect filled == []
+}
+
+test "a whole day fits a phone, and each thread and the card start in view" {
+  set_time_limit(3m)
+  (width, height) = each((320, 568), (844, 390))
+  tab = open_day()
+  tab.resize(width, height)
+  tab.tap("Scatter all over")
+  choose(tab, "A day's work")
+  question = tab.bounding_box(css("dialog.confirm"))
+  expect question.x >= 0.0 and question.x + question.width <= F64(width)
+  tab.tap("Keep playing")
+  for _ in 0..6 {
+    expect not tab.overflows_horizontally(css("html, .standing"))
+    hurry_through(tab, 1)
+    wait(1s)
+    expect tab.bounding_box(css("canvas, .day-card")).y > -1.0
+  }
+
+  expect not tab.overflows_horizontally(css("html, .day-card, .day-card div"))
+  tab.tap("Another day")
+  wait(1s)
+  expect tab.bounding_box(canvas).y > -1.0
+}
+
+test "random clicks and keys never break a day" {
+  set_time_limit(3m)
+  tab = open_day()
+  hurry_through(tab, each(1, 6))
+  tab.run_random_steps(40)
 }

@@ -1,5 +1,6 @@
 import test_tabs { BrowserTab, css, wait }
 import ./playing { canvas, guess, middle_of, open_game, point, scatter_all_over, text_of, throw }
+import ./playing_days { at_start, choose, cut_poorly, open_day, standing }
 import ./rules/puzzle { Kind }
 
 with test_tabs
@@ -92,4 +93,47 @@ test "a later click in the same place counts, and so does a quick one somewhere 
   name = if is_later { "E4" } else { "D4" }
   throw(tab, name, name)
   expect text_of(tab, "#pin") == "Pinned in {name}"
+}
+
+test "in a day, a double click skips no question, thread or card, and spends no handful" {
+  set_time_limit(3m)
+  (width, height) = each((1280, 800), (390, 800))
+  tab = open_day()
+  tab.resize(width, height)
+  scatter_all_over(tab, 1)
+
+  // The question's buttons come up over the list's.
+  for choice in Kind.all.map(kind => kind.title) {
+    tab.click("Threads")
+    tab.double_click(css(".threads strong", text: choice))
+    wait(600ms)
+    tab.double_click("Keep playing")
+    wait(600ms)
+  }
+
+  for place in 1..=6 {
+    expect text_of(tab, "#place, #handfuls") == "Thread {place} of 6 | 29 handfuls left in the day."
+    cut_poorly(tab)
+    tab.double_click("Skip to the result")
+    wait(600ms)
+    tab.double_click(css(".sheet footer button"))
+    wait(600ms)
+  }
+
+  tab.double_click("Another day")
+  expect standing(tab) == at_start
+}
+
+test "a double click on a list entry that lies under Leave doesn't leave the day" {
+  tab = open_day()
+  scatter_all_over(tab, 1)
+  choose(tab, "Combed")
+  leave = tab.bounding_box("Leave")
+  tab.click("Keep playing")
+  tab.click("Threads")
+  wait(600ms)
+  list = tab.bounding_box(css(".threads"))
+  tab.point_at(css(".threads"), leave.x + 10.0 - list.x, leave.y + 10.0 - list.y)
+  tab.double_click(css(".threads"))
+  expect tab.is_visible("Leave this day?")
 }

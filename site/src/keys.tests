@@ -1,4 +1,4 @@
-import test_tabs { css }
+import test_tabs { BrowserTab, css }
 import ./playing { canvas, open_game, text_of }
 import ./rules/helpers { block }
 import ./rules/puzzle { Puzzle }
@@ -52,4 +52,45 @@ test "at every stage and in every dialog, whatever has a tooltip can take the fo
   expect tab.count(unreachable) == 0
   tab.click("Skip to the result")
   expect tab.count(unreachable) == 0
+}
+
+// Presses Tab, or Shift and Tab, until the target has the focus.
+fn reach(tab: BrowserTab, target: Str, key: Str) {
+  for _ in 0..12 {
+    if tab.is_focused(target) { return }
+    tab.press(key)
+  }
+
+  panic("{key} didn't reach {target}")
+}
+
+test "a whole day can be played keys alone" {
+  set_time_limit(3m)
+  tab = open_game()
+  reach(tab, "Threads", "tab")
+  tab.press("enter")
+  reach(tab, css(".threads button", showing: "A day's work"), "tab")
+  tab.press("enter")
+  for place in 0..6 {
+    reach(tab, canvas, if place == 0 { "tab" } else { "shift+tab" })
+    for key in ["right", "enter"] { tab.press(key) }
+    reach(tab, "Make your guess", "tab")
+    tab.press("enter")
+    reach(tab, canvas, "shift+tab")
+    tab.press("left")
+    reach(tab, "Length of the ribbon", "tab")
+    tab.press("right")
+    reach(tab, "Cut the ribbon", "tab")
+    for _ in 0..2 { tab.press("enter") }
+    reach(tab, css(".sheet footer button"), "tab")
+    tab.press("enter")
+  }
+
+  expect text_of(tab, "#unspent") == "24 handfuls unspent."
+  reach(tab, "Copy a link to this day", "tab")
+  tab.press("enter")
+  expect (tab.copied() else "").contains("?day=")
+  reach(tab, "Another day", "shift+tab")
+  tab.press("enter")
+  expect text_of(tab, "#place") == "Thread 1 of 6"
 }

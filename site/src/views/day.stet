@@ -68,7 +68,10 @@ pub view Card(finished: Day) {
   ]
   live table = data_table.table(@lines, line => line.thread, @columns)
 
-  <section class="label">
+  // On a phone, the button that leads here may have been scrolled to.
+  task come_into_view { Window.scroll_into_view("day-label") }
+
+  <section class="label" id="day-label">
     <header><h2>"A day's work"</h2><span>"No. {finished.number}"</span></header>
     <Uncounted today={finished}/>
   </section>
