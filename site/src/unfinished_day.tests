@@ -1,9 +1,11 @@
+import random
 import test_tabs { BrowserTab, css, open_blank_tab, wait }
 import ./playing { best_scores, open_game, scatter_all_over, text_of, throw }
 import ./playing_days {
   at_start, card, choose, cut_poorly, cut_well, good_card, hurry_through, open_day, play_well,
-  see_result, needle_count, shows_days_line, standing,
+  see_result, move_on, needle_count, shows_days_line, standing,
 }
+import ./rules/puzzle { Kind }
 
 with test_tabs
 
@@ -92,4 +94,54 @@ test "a half-played round from before there were days is kept, until a day is pl
   scatter_all_over(tab, 1)
   tab.visit("/")
   expect text_of(tab, "#handfuls") == "29 handfuls left in the day."
+}
+
+// Something that might be tried to get a handful back.
+type Trick = reload | own_link | other_day | same_thread | go_back | keep_playing
+
+fn try_trick(tab: BrowserTab, trick: Trick, kind: Kind) {
+  match trick {
+    :reload => tab.reload()
+    :own_link => tab.visit("/?day=2")
+    :other_day | :same_thread => {
+      tab.visit(if trick == :other_day { "/?day=3" } else { "/?kind={kind.name}&thread=2" })
+      if tab.is_visible("Scatter all over") { scatter_all_over(tab, 1) }
+      tab.visit("/?day=2")
+    }
+    :go_back => {
+      tab.visit("/?day=4")
+      tab.back()
+    }
+    :keep_playing => {
+      choose(tab, "A day's work")
+      tab.click("Keep playing")
+    }
+  }
+}
+
+test "whatever is tried in its tab, a day's handfuls are those of a heap that only shrinks" {
+  set_time_limit(4m)
+  var rng = random.new(each(1..=2)), heap = 30, points = 0
+  var tricks: List<Trick> = Trick.all
+  rng.shuffle(edit tricks)
+  tab = open_day()
+  tab.set_reduced_motion(true)
+  for place, kind in Kind.all {
+    most = min(heap, [12, 12, 10, 10, 10, 3][place])
+    thrown = min(most, 1 + rng.below(12))
+    scatter_all_over(tab, thrown)
+    heap -= thrown
+    try_trick(tab, tricks[place], kind)
+    expect text_of(tab, "#place, #points") == "Thread {place + 1} of 6 | {points} points so far"
+    expect text_of(tab, "#handfuls") == "{heap.with_noun("handful", "handfuls")} left in the day."
+    expect needle_count(tab) == 12 * thrown
+      and tab.is_visible("Scatter all over") == (thrown < most)
+
+    cut_poorly(tab)
+    points += [14, 33, 20, 0, 53, 50][place]
+    if rng.chance(0.5) { move_on(tab) } else { try_trick(tab, Trick.all[rng.below(5)], kind) }
+  }
+
+  expect text_of(tab, "#score, #unspent")
+    == "170 of 600 | {heap.with_noun("handful", "handfuls")} unspent."
 }
