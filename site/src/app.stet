@@ -2,16 +2,18 @@ import browser
 import widgets/dialog { ConfirmDialog }
 import widgets/toasts { ToastList }
 import widgets/tooltips { Tooltips }
+import ./best
 import ./double_click
 import ./drawing/lettering { Ink, Lettering }
 import ./game
 import ./hand
+import ./rules/day { Day }
 import ./rules/outcome
 import ./rules/pen
 import ./rules/puzzle
 import ./rules/round
 import ./rules/thread { Thread }
-import ./views/day { Card, Standing }
+import ./views/days_work { Card, Standing }
 import ./views/guessing { Guessing }
 import ./views/ledger
 import ./views/masthead { Masthead }
@@ -32,6 +34,10 @@ claim never uses Thread.length except [puzzle.Puzzle.thread, outcome.Outcome.of]
 claim never uses Thread.grain except [puzzle.Puzzle.thread, outcome.Outcome.of]
 claim never uses Thread.densest_knot except [outcome.Outcome.of]
 claim never uses Thread.length_in except [outcome.Outcome.of, ledger.entry_for]
+
+// A day moves on, and can set the best day, only by the player's cut.
+claim never uses Day.record except [game.cut]
+claim never uses best.record_day except [game.cut]
 
 with Lettering = Ink {}
 

@@ -1,5 +1,7 @@
 // A day's work: one thread of each kind, in order, which share a pincushion.
 import json { Json }
+import ./cloth { Block }
+import ./handful { Fall }
 import ./outcome { Outcome }
 import ./puzzle { Kind, Number, Puzzle }
 import ./round { Round }
@@ -59,6 +61,11 @@ pub fn Day.allowance(self) -> Size {
 
 // Whether this is the round that the day is waiting for.
 pub fn Day.is_waiting_for(self, played: Round) -> Bool {
+  claim result
+    == (Int(played.puzzle.kind) == @cuts.size
+      and played.puzzle.number == @number
+      and played.handfuls == min(@unspent(), played.puzzle.kind.handfuls))
+
   not @is_finished() and played.puzzle == @thread() and played.handfuls == @allowance()
 }
 
@@ -74,6 +81,30 @@ pub fn Day.handfuls_left(self, shown: Round) -> Int {
   }
 
   @unspent() - (if @is_waiting_for(shown) { shown.handfuls - shown.handfuls_left } else { 0 })
+}
+
+spec fn after_throw(before: Round, block: Block, fall: Fall) -> Round {
+  var after = before
+  _ = after.scatter(block, fall)
+  after
+}
+
+// A throw takes one handful from the pincushion, and is refused only when the day or the thread has
+// none to give.
+pub proof fn a_throw_costs_one_handful(today: Day, before: Round, block: Block, fall: Fall) {
+  require today.is_waiting_for(before) and before.guess is none
+
+  spec (left, after) = (today.handfuls_left(before), after_throw(before, block, fall))
+  spec has_room = left > 0 and before.readings.size < 12 * before.puzzle.kind.handfuls
+  claim today.is_waiting_for(after)
+  claim today.handfuls_left(after) == (if has_room { left - 1 } else { left })
+}
+
+// Going on to the next thread costs nothing, and gives nothing back.
+pub proof fn moving_on_keeps_the_pincushion(today: Day) {
+  spec next = Round(today.thread(), at_most: today.allowance())
+  claim today.is_waiting_for(next) == not today.is_finished()
+  claim today.handfuls_left(next) == today.unspent()
 }
 
 pub fn Day.total(self) -> Int {
