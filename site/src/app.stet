@@ -39,6 +39,11 @@ claim never uses Thread.length_in except [outcome.Outcome.of, ledger.entry_for]
 claim never uses Day.record except [game.cut]
 claim never uses best.record_day except [game.cut]
 
+// Whether a day's cut was a first is what the list of seen threads said of that very thread.
+claim before Day.record(_, played, was_first) {
+  best.record(thread: played.puzzle) returned was_first
+}
+
 with Lettering = Ink {}
 
 view Page() {

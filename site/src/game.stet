@@ -87,10 +87,14 @@ pub fn cut() {
   unfinished.forget_round()
   @ending.start()
   sound.play_snip()
-  if @outcome is some(outcome) { @was_first_cut = best.record(@round.puzzle, outcome.score()) }
+  if @outcome is some(outcome) { record(@round, outcome.score()) }
+}
 
+fn record(played: Round, points: Int) {
+  was_first = best.record(played.puzzle, points)
+  @was_first_cut = was_first
   var today = @day else return
-  if not today.record(@round, @was_first_cut) { panic("this isn't the day's round") }
+  if not today.record(played, was_first) { panic("this isn't the day's round") }
   if today.is_finished() { best.record_day(today) }
   @day = today
 }

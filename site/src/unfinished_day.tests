@@ -145,3 +145,12 @@ test "whatever is tried in its tab, a day's handfuls are those of a heap that on
   expect text_of(tab, "#score, #unspent")
     == "170 of 600 | {heap.with_noun("handful", "handfuls")} unspent."
 }
+
+test "a day goes on spending its handfuls in a browser that can't save" {
+  tab = open_day()
+  tab.set_storage_full(true)
+  scatter_all_over(tab, 2)
+  hurry_through(tab, 1)
+  scatter_all_over(tab, 1)
+  expect text_of(tab, "#points, #handfuls") == "14 points so far | 27 handfuls left in the day."
+}
