@@ -192,6 +192,8 @@ dialog.paper { width: min(44rem, 100vw - 1rem); max-width: none; background: var
 .paper > p { margin: 0.4rem 0 0.8rem; }
 .paper h2 { margin: 0; font: 600 1.5rem/1.2 var(--font-heading); }
 
+.paper .confirm h2 { margin-bottom: 0.75rem; }
+
 .paper footer { align-items: center; }
 .ledger { max-height: 58dvh; }
 dialog.paper:has(.ledger) { width: min(56rem, 100vw - 1rem); }
