@@ -23,4 +23,6 @@ pub fn day_total() -> Int? { @saved_day.value }
 
 pub fn can_count(today: Day) -> Bool { today.can_count(@saved.value) }
 
+pub fn note_seen(edit today: Day) { today.note_seen(@saved.value) }
+
 pub fn record_day(today: Day) { @saved_day.change(it => it = today.best_after(it)) }

@@ -1,10 +1,12 @@
+import json
 import test_tabs { BrowserTab, wait }
 import ./playing { best_scores, open_game }
 import ./playing_days {
   card, choose, cut_poorly, good_card, hurry_through, move_on, open_day, play_thread_well,
   play_well, see_result, shows_days_line,
 }
-import ./rules/puzzle { Kind }
+import ./rules/puzzle { Kind, Puzzle }
+import ./rules/scores { Scores }
 
 with test_tabs
 
@@ -80,4 +82,18 @@ test "a day doesn't count in a tab that never heard of the first cut of its last
   asleep.store(:local, "best-scores", other.stored(:local, "best-scores"), is_heard: false)
   hurry_through(asleep, 1)
   expect shows_days_line(asleep) and best_scores(asleep)[6] == "Not tried"
+}
+
+test "a seen thread spoils a day, even if the day's own cuts push it off the list of 1,000" {
+  set_time_limit(2m)
+  var full = Scores()
+  _ = full.record(Puzzle { kind: :thimble, number: 2 }, 14)
+  for number in 3..=1001 { _ = full.record(Puzzle { kind: :skein, number }, 14) }
+  tab = open_day()
+  tab.store(:local, "best-scores", json.encode(full))
+  expect shows_days_line(tab)
+  hurry_through(tab, 1)
+  tab.reload()
+  hurry_through(tab, 5)
+  expect best_scores(tab)[6] == "Not tried" and shows_days_line(tab)
 }

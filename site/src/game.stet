@@ -91,12 +91,16 @@ pub fn cut() {
 }
 
 fn record(played: Round, points: Int) {
+  var today = @day else {
+    @was_first_cut = best.record(played.puzzle, points)
+    return
+  }
+
+  best.note_seen(edit today)
   was_first = best.record(played.puzzle, points)
-  @was_first_cut = was_first
-  var today = @day else return
   if not today.record(played, was_first) { panic("this isn't the day's round") }
   if today.is_finished() { best.record_day(today) }
-  @day = today
+  (@day, @was_first_cut) = (today, was_first)
 }
 
 pub fn skip_ending() { @ending.finish() }

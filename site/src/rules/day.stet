@@ -16,18 +16,20 @@ pub data Cut is Json { handfuls: Size, points: Int, was_first: Bool }
 
 // `cuts` is in the order of the kinds. The handfuls of the thread in hand are counted by its round
 // alone, so there's no second count that could disagree with the needles.
-pub type Day { pub readonly number: Number, pub readonly cuts: List<Cut> }
+// `is_spoiled` is whether any of the threads had been seen, when the latest cut was made.
+pub type Day { pub readonly number: Number, pub readonly cuts: List<Cut>, is_spoiled: Bool = false }
   claim @cuts.size <= 6 and @cuts.sum(cut => cut.handfuls) <= 30
   claim every i, cut in @cuts {
     cut.handfuls <= Kind.all[i].handfuls and 0 <= cut.points <= 100
   }
   // There's no going back, so a cut is never undone, or made again.
   claim every method { @number == old @number and @cuts.starts_with(old @cuts) }
+  claim every method { @is_spoiled or not old @is_spoiled }
 
 pub Day is Json
 
 pub fn Day.new(number: Number) -> Day {
-  claim result.number == number and result.cuts.is_empty()
+  claim result.number == number and result.cuts.is_empty() and not result.is_spoiled
 
   Day { number, cuts: [] }
 }
@@ -117,7 +119,10 @@ pub fn Day.total(self) -> Int {
 pub fn Day.record(edit self, played: Round, was_first: Bool) -> Bool {
   claim result == (old @is_waiting_for(played) and played.guess is not none)
   claim if not result { identical(self, old self) }
-  claim if result { @cuts.size == old @cuts.size + 1 }
+  claim if result {
+    @cuts.size == old @cuts.size + 1 and @is_spoiled == old @is_spoiled
+  }
+
   claim if result and @cuts.last() is some(cut) {
     12 * cut.handfuls == played.readings.size
       and cut.points == Outcome.of(played)?.score()
@@ -145,6 +150,8 @@ pub fn Day.record(edit self, played: Round, was_first: Bool) -> Bool {
   true
 }
 
+fn Day.is_clean(self) -> Bool { not @is_spoiled and @cuts.all(cut => cut.was_first) }
+
 // Whether the day can still set a best, given the threads that this browser has seen.
 pub fn Day.can_count(self, known: Scores) -> Bool {
   spec was_repeat = any cut in @cuts { not cut.was_first }
@@ -152,15 +159,24 @@ pub fn Day.can_count(self, known: Scores) -> Bool {
     Int(kind) >= @cuts.size and known.has_seen(Puzzle { kind, number: @number })
   }
 
-  claim result == not (was_repeat or will_repeat)
+  claim result == not (@is_spoiled or was_repeat or will_repeat)
 
-  @cuts.all(cut => cut.was_first)
+  @is_clean()
     and not Kind.all[@cuts.size..].any(kind => known.has_seen(Puzzle { kind, number: @number }))
+}
+
+// A browser's list is of its last 1,000 threads, so the day's own cuts could push off one that's to
+// come. This is called before each, so that a day which can't count never counts again.
+pub fn Day.note_seen(edit self, known: Scores) {
+  claim @is_spoiled == not old @can_count(known)
+  claim @cuts == old @cuts
+
+  @is_spoiled = not @can_count(known)
 }
 
 // What the best day is, once this one has been taken into account.
 pub fn Day.best_after(self, best: Int?) -> Int? {
-  claim if @cuts.size == 6 and every cut in @cuts { cut.was_first } {
+  claim if @cuts.size == 6 and not @is_spoiled and every cut in @cuts { cut.was_first } {
     result == max(@total(), best else 0)
   } else {
     result == best
@@ -170,5 +186,5 @@ pub fn Day.best_after(self, best: Int?) -> Int? {
   claim if best is some(earlier) { (result else -1) >= earlier }
   claim every known: Scores { @can_count(known) or result == best }
 
-  if @is_finished() and @cuts.all(cut => cut.was_first) { max(@total(), best else 0) } else { best }
+  if @is_finished() and @is_clean() { max(@total(), best else 0) } else { best }
 }
