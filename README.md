@@ -20,12 +20,18 @@ you cut the ribbon, play another thread there or close it.
 of 600. Its rules are under "A day's work" below.
 
     stet run --watch      # serves it at http://127.0.0.1:8080, and needs Node 22.15 or later
-    stet test --scripts   # the page's tests need Chromium
+    stet test --scripts   # the page's tests need Chromium, and one script needs Python 3
     stet prove
     slow/every_thread.sh  # lays every thread, in about 3 minutes
     stet release          # writes the site to site/dist
 
 It's written in Stet, whose pages are experimental. It has only been tried in Chromium.
+
+## A question for the owner
+
+**Should a day that's left before its first cut still count when its link starts it again?** It does
+now. No thread has been seen, so the new day has 30 handfuls, and the player knows what the first
+thread's needles said. Another tab gives the same advantage, so this adds no rule against it.
 
 ## The rules that it keeps
 
@@ -82,7 +88,7 @@ and needles that mostly point one way, and of nothing else. Each caution is set 
 Some biased plays get no caution, and "How far to trust the length" gives those that are known.
 
 **"Make your guess" is highlighted only once every patch has at least two needles.** It can be
-pressed before that.
+pressed before that. The rule is proved, and the highlight is only tested.
 
 **The thread is hidden until the cut, and is then the one that the needles counted.** Before the
 cut, every figure that's shown about it comes from the needles alone.
@@ -161,26 +167,54 @@ picture, where they can only tell a 0 from a 1. They don't hear the sound.
 Day No. N is thread No. N of each kind, in the list's order. The list starts a day at random, and
 `?day=N` opens one, even if the address also names a thread. A bad number is ignored. Each thread
 plays as it does alone, but Loose skein's hint drops its second sentence. The only way on from a
-result is the next thread, and after the sixth, the day's card.
+result is the next thread, and after the sixth, the day's card. That's all only tested, by keyboard
+and at a phone's size too.
 
 **A day's handfuls thrown and left always add up to 30.** No thread takes more than its kind allows,
 and one that may take no more goes to the guess. Unspent handfuls earn nothing.
 
+- Proved: the handfuls left, those of the threads that have been cut, and those on the cloth add up
+  to 30. A throw takes exactly one, and is refused before the cut only if the day has none left or
+  the thread has had its kind's limit. Cutting and moving on take none, and give none back.
+- Only tested: that the page lays each round with the handfuls that the day allows, and shows them.
+
 **A day's total is the sum of its six scores, and each of its threads is cut once.**
+
+- Proved: a day takes only the cut round of its next thread, and keeps that round's own score and
+  handfuls. No cut is undone or made again. The total is the sum of those scores.
+- Only tested: that the points so far and the card show them.
 
 **A day with a thread that had been seen never changes the best day.** Each cut is an ordinary cut.
 The total is recorded at the sixth, if all six were first cuts. The page says that the day doesn't
-count whenever one of its cuts was a repeat, or a thread that's still to be cut has been seen.
+count whenever one of its cuts was a repeat, or a thread that's still to be cut has been seen. Once
+a cut has been made under that warning, it stays, even if the thread drops out of the last 1,000.
+
+- Proved: a day raises the best day to its total if it's finished, all six were first cuts and none
+  was made under the warning. Otherwise it changes nothing. Whether a cut was a first is what the
+  list of seen threads said of that thread. The warning's rule is as it's given above.
+- Only tested: that the warning is shown, that it's noted before each cut, and that the best day is
+  saved, shared among tabs and listed.
 
 **Nothing that's done in a day's tab gives a handful back.** From the day's start, a reload or its
 own link brings back the pincushion, the scores and the round in hand. After a cut, that's the next
-thread or the card. Opening another link in the tab only sets the day aside.
+thread or the card. Opening another link in the tab only sets the day aside, and its own link or
+Back returns to it. An address with no link opens the tab's half-played single round, or else its
+latest day.
 
 **Choosing from the list leaves the day.** Between its first throw or cut and its sixth cut, the
 page asks first. A day that's left records no total, and its cuts stand. Its link then starts a new
 day on the same threads.
 
-**Needles that are thrown in another tab aren't charged to the day.**
+These last two rules are only tested. test/going_back.py tries Back in Chromium itself, which wakes
+an old page where the other tests load it afresh.
+
+**The limits.**
+
+- Needles that are thrown in another tab aren't charged to the day. Nor are those of a single round
+  that's opened by its link in the day's own tab. So a player can sample a day's thread for free,
+  and the day still counts, so long as they don't cut it there.
+- A day lasts only as long as its tab. If the browser can't save, the day plays on, but a reload
+  goes back to what was last saved.
 
 ## How far to trust the length
 
@@ -224,14 +258,19 @@ the needles point one way.
   between two counts in both.
 - The grain is the thread's average direction. The densest knot is the circle, 8 cm across, that
   holds the most thread, of those whose middles are on whole centimeters.
+- In a day, a score joins the points so far once its thread has unwound, so as not to give it away.
+  A result still offers a link to its thread. The list keeps Loose skein's whole hint, since that
+  entry starts a single round.
+- The day's card takes the place of the cloth, so there's no ledger beside it.
 
 ## The code
 
 In site/src, rules/ has the rules and their claims, with no vars or views. Start with round.stet,
-estimate.stet and buffon.stet. drawing/ paints the canvas from plain values, and writes on it through
-the port in lettering.stet. game.stet has the state, unfinished.stet saves it, and best.stet saves
-the scores. hand.stet, keys.stet and double_click.stet have the input, and views/ has the rest of
-the page. The rules against peeking are in app.stet and package.stet.
+estimate.stet and buffon.stet, and day.stet for a day's work. drawing/ paints the canvas from plain
+values, and writes on it through the port in lettering.stet. game.stet has the state,
+unfinished.stet saves it, and best.stet saves the scores. hand.stet, keys.stet and double_click.stet
+have the input, and views/ has the rest of the page. The rules against peeking are in app.stet and
+package.stet.
 
 The page uses Stet's look, icons, dialog, toasts, tooltips and data table. It leaves
 widgets/shortcuts, because its only keys move a cursor on the focused canvas, and aren't commands
