@@ -29,9 +29,12 @@ It's written in Stet, whose pages are experimental. It has only been tried in Ch
 
 ## A question for the owner
 
-**Should a day that's left before its first cut still count when its link starts it again?** It does
-now. No thread has been seen, so the new day has 30 handfuls, and the player knows what the first
-thread's needles said. Another tab gives the same advantage, so this adds no rule against it.
+**Is it all right that a far-off ribbon is judged by what the needles say, and not by the thread's
+true length?** The ticket asks for the true length, but the thread is hidden until the cut, and
+being asked is free. Each "too short" at 6 m would say that the thread is over 12 m, and each "too
+long" would bound it from above, with no needle thrown and no cut made. So the older rule was kept.
+The cost is that a slip isn't caught when there are no needles, a long one isn't while any patch is
+unknown, and needles that have been fooled can question a good ribbon or pass a bad one.
 
 ## The rules that it keeps
 
@@ -127,6 +130,15 @@ cut, every figure that's shown about it comes from the needles alone.
   the same place is ignored. Quick clicks on a patch, or on "Scatter all over", each throw a handful.
 - The picture takes every touch, so it never fills the window, and there's always room to scroll.
 
+**The page asks before it cuts a ribbon that's far from what the needles say.** A ribbon looks too
+short if it's under half of the notebook's length, as that's written, and too long if it's over one
+and a half times it. One that's exactly on a mark is cut at once. While any patch is unknown, the
+notebook leaves some thread out, so no ribbon looks too long. With no needles there's no question.
+The chalk, the pin and the hidden thread have no say.
+
+"Measure again" has the focus, and Escape does the same. Being asked changes nothing, each press is
+judged afresh, and a reload drops the question. "Cut anyway" is an ordinary cut.
+
 **The result is true to the thread.**
 
 - Proved: a guess's errors are the nearest whole percent, degree and centimeter to how far it is
@@ -213,6 +225,8 @@ an old page where the other tests load it afresh.
 - Needles that are thrown in another tab aren't charged to the day. Nor are those of a single round
   that's opened by its link in the day's own tab. So a player can sample a day's thread for free,
   and the day still counts, so long as they don't cut it there.
+- A day that's left before its first cut still counts when its link starts it again. It has 30
+  handfuls again, though the player knows what the first thread's needles said.
 - A day lasts only as long as its tab. If the browser can't save, the day plays on, but a reload
   goes back to what was last saved.
 
