@@ -81,7 +81,16 @@ test "a whole day can be played keys alone" {
     reach(tab, "Length of the ribbon", "tab")
     tab.press("right")
     reach(tab, "Cut the ribbon", "tab")
-    for _ in 0..2 { tab.press("enter") }
+    tab.press("enter")
+
+    // The ribbon is 0.1 m long, so it's questioned if the needles found much thread.
+    if tab.is_visible("Measure again") {
+      reach(tab, "Cut anyway", "tab")
+      tab.press("enter")
+    }
+
+    expect tab.is_focused("Skip to the result")
+    tab.press("enter")
     reach(tab, css(".sheet footer button"), "tab")
     tab.press("enter")
   }

@@ -42,8 +42,8 @@ pub fn scatter_all_over(tab: BrowserTab, times: Int) {
   for _ in 0..times { tab.click("Scatter all over") }
 }
 
-// Pins the middle of a patch, sets the sliders and cuts. The ribbon is in tenths of a meter.
-pub fn guess(tab: BrowserTab, ribbon: Int, grain: Int, knot: Str) {
+// Pins the middle of a patch and sets the sliders. The ribbon is in tenths of a meter.
+pub fn set_guess(tab: BrowserTab, ribbon: Int, grain: Int, knot: Str) {
   if tab.count(css("button", text: "Make your guess")) > 0 {
     tab.click(css("button", text: "Make your guess"))
   }
@@ -51,6 +51,10 @@ pub fn guess(tab: BrowserTab, ribbon: Int, grain: Int, knot: Str) {
   throw(tab, knot, knot)
   tab.type("Length of the ribbon", "{ribbon * 1000}")
   tab.type("Angle of the grain", "{grain}")
+}
+
+pub fn guess(tab: BrowserTab, ribbon: Int, grain: Int, knot: Str) {
+  set_guess(tab, ribbon, grain, knot)
   tab.click("Cut the ribbon")
 }
 

@@ -1,7 +1,9 @@
 // The controls for the three guesses.
 import icons { Icon }
+import widgets/dialog
 import ../game
 import ../rules/cloth
+import ../rules/misfit { Misfit }
 import ../rules/round { ribbon_step, tape_length }
 import ../words
 import ./direction { AngleSlider }
@@ -66,7 +68,28 @@ pub view Guessing() {
 // This button appears about where another one was. So the second click of a double click doesn't
 // cut.
 fn cut(event: PointerEvent) {
-  if event.click_count <= 1 { game.cut() }
+  if event.click_count <= 1 { cut_or_ask() }
+}
+
+action cut_or_ask() {
+  skip if running
+
+  if Misfit.of(game.draft.ribbon, game.round.readings) is some(misfit) {
+    is_meant = await dialog.confirm(
+      question(misfit),
+      accept: "Cut anyway",
+      decline: "Measure again",
+      is_destructive: true,
+    )
+    if not is_meant { return }
+  }
+
+  game.cut()
+}
+
+table question(misfit: Misfit) -> Str {
+  :too_short => "That ribbon looks too short. Cut it anyway?"
+  :too_long  => "That ribbon looks too long. Cut it anyway?"
 }
 
 table advice(has_ribbon: Bool, has_pin: Bool) -> Str {

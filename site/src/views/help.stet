@@ -59,6 +59,10 @@ pub view Help(on.close) {
       <dd>
         "This is the circle, 8 cm across, that has the most thread in it. Look for a cluster of bright needles."
       </dd>
+      <dt>"The cut"</dt>
+      <dd>
+        "The page asks before it cuts a ribbon that's under half of the length that the needles say, or over one and a half times it once no patch is unknown. Being asked costs nothing. The question goes by your needles alone, so it's only as right as they are."
+      </dd>
       <dt>"A day's work"<small>"{day.most_points} points"</small></dt>
       <dd>
         "This is one thread of each kind, in order, with no going back. The six share {day.handfuls} handfuls, and none may take more than its kind allows. Whatever you throw now, you won't have later, and unspent handfuls earn nothing. The total counts toward your best only if you hadn't seen any of the six."

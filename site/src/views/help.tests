@@ -30,3 +30,10 @@ test "the help explains a day's work" {
   expect tab.texts(css(".explained dt")).last() == "A day's work 600 points"
   expect tab.has_text(css("dialog"), "The six share 30 handfuls")
 }
+
+test "the help mentions the question about a far-off ribbon, and what it goes by" {
+  tab = open_game()
+  tab.click("How it works")
+  expect tab.has_text(css("dialog"), "The page asks before it cuts a ribbon that's under half of")
+  expect tab.has_text(css("dialog"), "The question goes by your needles alone")
+}
