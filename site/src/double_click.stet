@@ -4,15 +4,17 @@
 import browser
 import ./game { Stage }
 import ./rules/puzzle { Puzzle }
+import ./views/guessing
 import ./views/masthead { Opened }
 
 // What decides which controls are on the page.
-data Showing { puzzle: Puzzle, stage: Stage, is_unwinding: Bool, opened: Opened }
+data Showing { puzzle: Puzzle, stage: Stage, is_unwinding: Bool, is_asking: Bool, opened: Opened }
 
 live showing = Showing {
   puzzle: game.round.puzzle,
   stage: game.stage,
   is_unwinding: game.ending.is_running,
+  is_asking: guessing.is_asking,
   opened: masthead.opened,
 }
 

@@ -1,6 +1,9 @@
 // The question that comes before a far-off ribbon is cut.
-import test_tabs { BrowserTab, css }
-import ../playing { best_scores, guess, open_game, scatter_all_over, set_guess, text_of }
+import test_tabs { BrowserTab, css, wait }
+import ../drawing/layout { Place }
+import ../playing {
+  best_scores, canvas, guess, on_screen, open_game, scatter_all_over, set_guess, text_of,
+}
 import ../playing_days { move_on, needle_count, notebook_length, open_day, see_result }
 
 with test_tabs
@@ -142,4 +145,68 @@ test "a thread that another tab cuts while the question shows has been seen" {
   asked.click("Cut anyway")
   expect see_result(asked) == 40 and shows_seen_line(asked)
   expect best_scores(asked)[0] == "Best 14"
+}
+
+test "a double click on Cut the ribbon leaves the question showing" {
+  set_time_limit(2m)
+  tab = open_skein()
+  set_guess(tab, 16, 144, "D2")
+  tab.resize(each(1280, 375), 800)
+  tab.double_click("Cut the ribbon")
+  wait(600ms)
+  expect question(tab) == too_short and tab.is_focused("Measure again")
+  expect not tab.overflows_horizontally(css("html"))
+}
+
+test "the second of two clicks or taps doesn't answer, even where an answer comes up under it" {
+  set_time_limit(2m)
+  (answer, is_touch) = (each("Measure again", "Cut anyway"), each(false, true))
+  tab = open_skein()
+  guess(tab, 16, 144, "D2")
+  tab.resize(375, 400)
+  under = tab.bounding_box(answer)
+  tab.click("Measure again")
+  tab.scroll_by(css("html"), 0.0, tab.bounding_box("Cut the ribbon").y - under.y)
+  wait(600ms)
+
+  button = tab.bounding_box("Cut the ribbon")
+  (x, y) = (under.x + 10.0 - button.x, under.y + 10.0 - button.y)
+  expect 0.0 < x < button.width and 0.0 < y < button.height
+  if is_touch {
+    tab.finger_down("Cut the ribbon", x, y)
+    tab.finger_up()
+    tab.finger_down(answer, 10.0, 10.0)
+    tab.finger_up()
+  } else {
+    tab.point_at("Cut the ribbon", x, y)
+    tab.double_click("Cut the ribbon")
+  }
+
+  wait(600ms)
+  expect question(tab) == too_short
+  tab.tap(answer)
+  expect question(tab) == ""
+}
+
+test "a double click on Measure again doesn't move the pin that lies under it" {
+  set_time_limit(2m)
+  tab = open_skein()
+  guess(tab, 16, 144, "D2")
+  wait(600ms)
+  tab.double_click("Measure again")
+  expect question(tab) == "" and draft(tab) == "1.6 m, 144°, Pinned in D2"
+}
+
+test "a finger that's still on the ribbon can't pull it while the question shows" {
+  set_time_limit(2m)
+  tab = open_skein()
+  set_guess(tab, 16, 144, "D2")
+  end = on_screen(tab, Place { x: 62.0 + 29.0 * 1.6, y: 654.0 })
+  tab.finger_down(canvas, end.x, end.y)
+  tab.press_in("Cut the ribbon", "enter")
+  tab.finger_move(css("dialog"), 0.0, 0.0)
+  tab.finger_up()
+  expect question(tab) == too_short
+  tab.press("escape")
+  expect draft(tab) == "1.6 m, 144°, Pinned in D2"
 }

@@ -2,6 +2,7 @@
 import icons { Icon }
 import widgets/dialog
 import ../game
+import ../hand
 import ../rules/cloth
 import ../rules/misfit { Misfit }
 import ../rules/round { ribbon_step, tape_length }
@@ -71,10 +72,14 @@ fn cut(event: PointerEvent) {
   if event.click_count <= 1 { cut_or_ask() }
 }
 
+pub live is_asking = cut_or_ask.running
+
 action cut_or_ask() {
   skip if running
 
   if Misfit.of(game.draft.ribbon, game.round.readings) is some(misfit) {
+    // A finger that's still on the picture would go on changing the guess.
+    hand.let_go()
     is_meant = await dialog.confirm(
       question(misfit),
       accept: "Cut anyway",
