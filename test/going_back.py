@@ -1,5 +1,6 @@
 #!/usr/bin/env python3
-"""Checks that the browser's Back button gives none of a day's handfuls back.
+"""Checks that the browser's Back button gives none of a day's handfuls back, and brings back no
+question about a ribbon that has since changed.
 
 A browser may wake an earlier page just as it was left. Stet's page tests always load it afresh, so
 this drives Chromium itself, on the built site.
@@ -18,7 +19,9 @@ import threading
 import time
 
 CHROMIUM = os.environ.get("CHROME_PATH") or shutil.which("chromium")
-SCATTER = "[...document.querySelectorAll('button')].find(it => it.innerText == 'Scatter all over')"
+BUTTON = "[...document.querySelectorAll('button')].find(it => it.innerText.trim() == '{}')"
+SCATTER = BUTTON.format("Scatter all over")
+QUESTION = "document.querySelector('dialog h2')?.innerText ?? ''"
 HANDFULS = "document.querySelector('#handfuls').innerText"
 
 
@@ -69,6 +72,22 @@ class Tab:
         self.run(f"{SCATTER}.click()")
         self.expect_left(leaving)
 
+    def click(self, label):
+        self.expect(f"{BUTTON.format(label)}.disabled", False)
+        self.run(f"{BUTTON.format(label)}.click()")
+
+    def pull_ribbon(self, meters):
+        self.expect("!!document.querySelector('#ribbon')", True)
+        self.run(f"""
+            slider = document.querySelector('[aria-label="Length of the ribbon"]');
+            slider.value = {round(meters * 10_000)};
+            slider.dispatchEvent(new Event('input', {{bubbles: true}}))""")
+        self.expect("document.querySelector('#ribbon').innerText", f"{meters} m")
+
+    def pin(self):
+        self.run("document.querySelector('canvas').focus()")
+        self.call("Input.dispatchKeyEvent", type="keyDown", key="ArrowLeft")
+
 
 def check(tab, site):
     tab.visit(f"{site}/?day=2")
@@ -88,6 +107,24 @@ def check(tab, site):
     tab.run(f"{SCATTER}.click(); location.reload()")
     tab.expect("window.isFirstPage", None)
     tab.expect_left(26)
+
+
+def check_question(tab, site):
+    tab.click("Make your guess")
+    tab.pull_ribbon(1.6)
+    tab.pin()
+    tab.click("Cut the ribbon")
+    tab.expect(QUESTION, "That ribbon looks too short. Cut it anyway?")
+    tab.run("window.isAskingPage = true")
+
+    tab.visit(f"{site}/?kind=combed&thread=9")
+    tab.visit(f"{site}/?day=2")
+    tab.pull_ribbon(15.9)
+
+    tab.run("history.go(-2)")
+    tab.expect("window.isAskingPage", True)
+    tab.expect("document.querySelector('#ribbon').textContent.trim()", "15.9 m")
+    tab.expect(QUESTION, "")
 
 
 def main():
@@ -111,7 +148,9 @@ def main():
         browser = subprocess.Popen(command, stdin=its, stderr=subprocess.DEVNULL)
         its.close()
         try:
-            check(Tab(ours), f"http://127.0.0.1:{server.server_port}")
+            tab, site = Tab(ours), f"http://127.0.0.1:{server.server_port}"
+            check(tab, site)
+            check_question(tab, site)
         finally:
             browser.terminate()
             browser.wait()

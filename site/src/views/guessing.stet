@@ -92,6 +92,13 @@ action cut_or_ask() {
   game.cut()
 }
 
+// Back can wake a page that was asking, and have it catch up with another guess or thread.
+task drop_stale_question {
+  restart on game.round, game.draft, game.stage
+
+  cut_or_ask.stop()
+}
+
 table question(misfit: Misfit) -> Str {
   :too_short => "That ribbon looks too short. Cut it anyway?"
   :too_long  => "That ribbon looks too long. Cut it anyway?"
