@@ -102,25 +102,32 @@ pub fn draw_unwinding(brush: Brush, ending: Outcome, unwound: F64) {
 
 // The true grain and knot are in red, and the player's are in the ribbon's green.
 pub fn draw_answers(brush: Brush, ending: Outcome) {
-  draw_grain(brush, ending.guess.grain, "#17756d", "your grain", -1.0)
-  draw_grain(brush, ending.truth.grain, "#8f1710", "true grain", 1.0)
+  draw_grain(brush, ending.guess.grain, "#17756d")
+  draw_grain(brush, ending.truth.grain, "#8f1710")
   knot = layout.place_of(ending.truth.knot)
   radius = layout.span(thread.knot_radius)
   brush.ring(knot, radius, "#8f1710", 2.5)
 
-  // The tag keeps to the other side of the knot from the pin.
+  // The tags come after all of the lines, which would otherwise strike through their words.
+  draw_tag(brush, "your grain", grain_end(ending.guess.grain, -1.0), "#17756d")
+  draw_tag(brush, "true grain", grain_end(ending.truth.grain, 1.0), "#8f1710")
+
+  // The knot's tag keeps to the other side of it from the pin.
   side = if ending.guess.knot.y > ending.truth.knot.y + 100 { -1.0 } else { 1.0 }
   draw_tag(brush, "densest knot", knot + Place { x: 0.0, y: side * (radius + 13.0) }, "#8f1710")
 }
 
-fn draw_grain(brush: Brush, grain: Angle, color: Str, label: Str, side: F64) {
+fn draw_grain(brush: Brush, grain: Angle, color: Str) {
   (middle, along) = (layout.patchwork.middle(), layout.heading(F64(grain)))
   brush.inside(layout.patchwork, () => brush.stitched(14.0, 8.0, () => {
     brush.line(middle - along * 450.0, middle + along * 450.0, color, 2.2)
   }))
+}
 
+fn grain_end(grain: Angle, side: F64) -> Place {
+  along = layout.heading(F64(grain))
   to_edge = min(330.0 / along.x.abs(), 240.0 / along.y.abs())
-  draw_tag(brush, label, middle + along * (side * to_edge), color)
+  layout.patchwork.middle() + along * (side * to_edge)
 }
 
 fn draw_tag(brush: Brush, text: Str, at: Place, color: Str) {

@@ -82,3 +82,31 @@ test "after the cut, the counts show beside the needles, and the lengths on ribb
   expect strokes(tab, Place { x: 105.0, y: 655.0 }, 30, seen => seen.r > 140) >= 8
   expect strokes(tab, Place { x: 105.0, y: 702.0 }, 30, seen => seen.a > 120) >= 8
 }
+
+// The colors along two level lines through a grain's label, which are its ground and its words.
+fn across_label(tab: BrowserTab, middle: Place) -> List<TestColor> {
+  [-3.0, 2.0].flat_map(y => {
+    List.filled_by(65, i => playing.color(tab, middle + Place { x: F64(i - 32), y }))
+  })
+}
+
+test "neither grain's line crosses a label's words, when the grains agree or nearly do" {
+  set_time_limit(2m)
+  (window_width, chalk) = each((1280, 144), (1280, 145), (375, 144))
+  tab = open_game(number: 2)
+  playing.scatter_all_over(tab, 12)
+  guess(tab, 159, chalk, "D2")
+  tab.click("Skip to the result")
+  tab.resize(window_width, 800, pixel_ratio: 3.0)
+  wait(300ms)
+
+  // At these angles, each label is where its line is 33 cm to one side of the cloth's middle.
+  [yours, truth] = [(chalk, 1.0), (144, -1.0)].map(((degrees, side)) => {
+    rise = 330.0 * F64(degrees).to_radians().tan()
+    across_label(tab, layout.patchwork.middle() + Place { x: 330.0, y: -rise } * side)
+  }) else panic("there are two labels")
+
+  // Pale words on green are never much redder than that, and on red they're never greener.
+  expect yours.all(it => Int(it.r) < Int(it.g) + 15) and yours.count(it => it.r > 150) >= 8
+  expect truth.all(it => it.r >= it.g) and truth.count(it => it.g > 150) >= 8
+}
