@@ -224,3 +224,15 @@ test "the ribbon is labeled with its length, and the thread with its own only af
   wait(200ms)
   expect texts_with(" m") == ["ribbon 14.0 m", "thread 15.74 m"]
 }
+
+test "grains that agree from either side of level have their labels at opposite ends" {
+  set_time_limit(2m)
+
+  // No. 7's grain is 179°, and No. 18's is 1°.
+  (number, chalk) = each((7, 0), (7, 179), (18, 178))
+  tab = open_still(number: number)
+  guess(tab, 140, chalk, "C3")
+  wait(200ms)
+  across = labels().filter(it => it.text.ends_with(" grain")).map(it => it.at.x.round())
+  expect across.sorted_by(it => it.to_int_clamped()) == [80.0, 740.0]
+}

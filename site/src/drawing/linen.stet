@@ -108,8 +108,11 @@ pub fn draw_answers(brush: Brush, ending: Outcome) {
   radius = layout.span(thread.knot_radius)
   brush.ring(knot, radius, "#8f1710", 2.5)
 
+  // 179° and 1° point opposite ways, so the usual ends would put one tag on top of the other.
+  your_side = if (ending.guess.grain - ending.truth.grain).abs() > 170 { 1.0 } else { -1.0 }
+
   // The tags come after all of the lines, which would otherwise strike through their words.
-  draw_tag(brush, "your grain", grain_end(ending.guess.grain, -1.0), "#17756d")
+  draw_tag(brush, "your grain", grain_end(ending.guess.grain, your_side), "#17756d")
   draw_tag(brush, "true grain", grain_end(ending.truth.grain, 1.0), "#8f1710")
 
   // The knot's tag keeps to the other side of it from the pin.
