@@ -8,6 +8,7 @@ import ./drawing/lettering { Ink, Lettering }
 import ./game
 import ./hand
 import ./rules/day { Day }
+import ./rules/misfit { Misfit }
 import ./rules/outcome
 import ./rules/pen
 import ./rules/puzzle
@@ -34,6 +35,9 @@ claim never uses Thread.length except [puzzle.Puzzle.thread, outcome.Outcome.of]
 claim never uses Thread.grain except [puzzle.Puzzle.thread, outcome.Outcome.of]
 claim never uses Thread.densest_knot except [outcome.Outcome.of]
 claim never uses Thread.length_in except [outcome.Outcome.of, ledger.entry_for]
+
+// A ribbon that looks far off is cut only once the player has said so.
+claim before game.cut() { Misfit.of returned none or dialog.confirm returned true }
 
 // A day moves on, and can set the best day, only by the player's cut.
 claim never uses Day.record except [game.cut]
