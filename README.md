@@ -8,7 +8,8 @@ beside it.
 1. **Scatter.** Click a patch, or drag across several, to drop a handful of 12 needles. They fall at
    random, or all one way at an angle that you choose. Escape calls off a throw.
 2. **Guess.** Pull out the ribbon, turn the chalk lines to the grain, and click to pin the knot.
-3. **Cut.** The cloth rolls back, and you're scored out of 100.
+3. **Cut.** The cloth rolls back, and you're scored out of 100. If your ribbon is far from what the
+   needles say, the page asks first.
 
 There are six kinds of tangle, most with a trap for a careless sample. The ledger shows each patch's
 working and counts, and after a round you can copy a link that gives a friend the same thread. From
@@ -139,6 +140,14 @@ The chalk, the pin and the hidden thread have no say.
 "Measure again" has the focus, and Escape does the same. Being asked changes nothing, each press is
 judged afresh, and a reload drops the question. "Cut anyway" is an ordinary cut.
 
+- Proved: which ribbons look too short or too long is exactly as above, and is worked out from the
+  ribbon and the needles alone. The page cuts only after that rule has passed a ribbon, or a
+  question has been answered yes.
+- Only tested: that the rule is given the ribbon and needles that are shown, the question's words
+  and focus, that being asked changes nothing, and that the cut is then scored and recorded as
+  usual. test/going_back.py checks that the question goes if Back wakes its page and the guess has
+  since changed.
+
 **The result is true to the thread.**
 
 - Proved: a guess's errors are the nearest whole percent, degree and centimeter to how far it is
@@ -150,7 +159,7 @@ judged afresh, and a reload drops the question. "Cut anyway" is an ordinary cut.
   the estimate. Its plain average is the estimate's formula over the whole cloth.
 - Only tested: measuring the thread's length, grain and knot, and how much of it each patch holds,
   which are compared with slow, plain versions. Where the dots go, and how many points each part is
-  worth, are only tested too.
+  worth, are only tested too. So is that neither grain's line crosses the words of their labels.
 
 **Only this browser's first cut of a thread counts toward a best score.** A thread is its kind and
 number, however it was reached, and the order of the cuts decides it, across tabs too. A round
@@ -280,11 +289,11 @@ the needles point one way.
 ## The code
 
 In site/src, rules/ has the rules and their claims, with no vars or views. Start with round.stet,
-estimate.stet and buffon.stet, and day.stet for a day's work. drawing/ paints the canvas from plain
-values, and writes on it through the port in lettering.stet. game.stet has the state,
-unfinished.stet saves it, and best.stet saves the scores. hand.stet, keys.stet and double_click.stet
-have the input, and views/ has the rest of the page. The rules against peeking are in app.stet and
-package.stet.
+estimate.stet and buffon.stet, day.stet for a day's work, and misfit.stet for a far-off ribbon.
+drawing/ paints the canvas from plain values, and writes on it through the port in lettering.stet.
+game.stet has the state, unfinished.stet saves it, and best.stet saves the scores. hand.stet,
+keys.stet and double_click.stet have the input, and views/ has the rest of the page. The rules
+against peeking are in app.stet and package.stet.
 
 The page uses Stet's look, icons, dialog, toasts, tooltips and data table. It leaves
 widgets/shortcuts, because its only keys move a cursor on the focused canvas, and aren't commands
