@@ -53,9 +53,11 @@ pub fn set_guess(tab: BrowserTab, ribbon: Int, grain: Int, knot: Str) {
   tab.type("Angle of the grain", "{grain}")
 }
 
+// Makes that guess and cuts, for a ribbon that brings no question.
 pub fn guess(tab: BrowserTab, ribbon: Int, grain: Int, knot: Str) {
   set_guess(tab, ribbon, grain, knot)
   tab.click("Cut the ribbon")
+  expect tab.count(css(".guesses")) == 0
 }
 
 pub fn best_scores(tab: BrowserTab) -> List<Text> {

@@ -21,6 +21,11 @@ fn open_skein() -> BrowserTab {
   tab
 }
 
+fn press_cut(tab: BrowserTab, ribbon: Int, grain: Int, knot: Str) {
+  set_guess(tab, ribbon, grain, knot)
+  tab.click("Cut the ribbon")
+}
+
 // The guess that's being made, which shows only while the cloth is covered.
 fn draft(tab: BrowserTab) -> Text {
   "{text_of(tab, "#ribbon")}, {tab.value("Angle of the grain")}°, {text_of(tab, "#pin")}"
@@ -31,7 +36,7 @@ fn shows_seen_line(tab: BrowserTab) -> Bool { tab.count(css(".seen")) > 0 }
 test "a short ribbon brings the question, and Measure again goes back to the guess" {
   set_time_limit(2m)
   tab = open_skein()
-  guess(tab, 16, 144, "D2")
+  press_cut(tab, 16, 144, "D2")
   expect question(tab) == too_short
   tab.click("Measure again")
   expect question(tab) == "" and draft(tab) == "1.6 m, 144°, Pinned in D2"
@@ -46,7 +51,7 @@ test "a short ribbon brings the question, and Measure again goes back to the gue
 test "a long ribbon brings the question each time, and Cut anyway is an ordinary cut" {
   set_time_limit(2m)
   tab = open_skein()
-  guess(tab, 250, 144, "D2")
+  press_cut(tab, 250, 144, "D2")
   expect question(tab) == too_long
   tab.click("Measure again")
   tab.click("Cut the ribbon")
@@ -67,7 +72,7 @@ test "only a ribbon beyond the marks brings the question, and the chalk and pin 
     (159, 54, "F4", "", 50),
   )
   tab = open_skein()
-  guess(tab, ribbon, grain, knot)
+  press_cut(tab, ribbon, grain, knot)
   expect question(tab) == asked
   if asked != "" { tab.click("Cut anyway") }
   expect see_result(tab) == score
@@ -81,15 +86,16 @@ test "the marks follow the notebook, and not the hidden thread" {
   tab = open_game(number: 2)
   scatter_all_over(tab, 5)
   expect notebook_length(tab) == "17.5 m"
-  guess(tab, ribbon, 144, "D2")
+  press_cut(tab, ribbon, 144, "D2")
   expect question(tab) == asked and tab.is_visible("The thread unwinds…") == (asked == "")
 }
 
 test "nothing is asked that the needles can't tell, so the question can't measure the thread" {
+  set_time_limit(2m)
   (throws, ribbon) = each((0, 1), (0, 250), (1, 250))
   tab = open_game(number: 2)
   scatter_all_over(tab, throws)
-  guess(tab, ribbon, 144, "D2")
+  press_cut(tab, ribbon, 144, "D2")
   expect question(tab) == "" and see_result(tab) == 40
 }
 
@@ -115,7 +121,7 @@ test "in a day, a reload drops the question at no cost, and Cut anyway moves the
   set_time_limit(2m)
   tab = open_day()
   scatter_all_over(tab, 5)
-  guess(tab, 16, 144, "D2")
+  press_cut(tab, 16, 144, "D2")
   expect question(tab) == too_short
   tab.reload()
   expect question(tab) == "" and draft(tab) == "1.6 m, 144°, Pinned in D2"
@@ -127,7 +133,7 @@ test "in a day, a reload drops the question at no cost, and Cut anyway moves the
 
   move_on(tab)
   scatter_all_over(tab, 5)
-  guess(tab, 250, 25, "A1")
+  press_cut(tab, 250, 25, "A1")
   expect question(tab) == too_long
   tab.click("Cut anyway")
   expect see_result(tab) == 32 and not shows_seen_line(tab)
@@ -139,7 +145,7 @@ test "in a day, a reload drops the question at no cost, and Cut anyway moves the
 test "a thread that another tab cuts while the question shows has been seen" {
   set_time_limit(2m)
   (asked, other) = (open_skein(), open_game(number: 2))
-  guess(asked, 250, 144, "D2")
+  press_cut(asked, 250, 144, "D2")
   expect question(asked) == too_long and not shows_seen_line(other)
   guess(other, 128, 90, "A1")
   asked.click("Cut anyway")
@@ -162,7 +168,7 @@ test "the second of two clicks or taps doesn't answer, even where an answer come
   set_time_limit(2m)
   (answer, is_touch) = (each("Measure again", "Cut anyway"), each(false, true))
   tab = open_skein()
-  guess(tab, 16, 144, "D2")
+  press_cut(tab, 16, 144, "D2")
   tab.resize(375, 400)
   under = tab.bounding_box(answer)
   tab.click("Measure again")
@@ -191,7 +197,7 @@ test "the second of two clicks or taps doesn't answer, even where an answer come
 test "a double click on Measure again doesn't move the pin that lies under it" {
   set_time_limit(2m)
   tab = open_skein()
-  guess(tab, 16, 144, "D2")
+  press_cut(tab, 16, 144, "D2")
   wait(600ms)
   tab.double_click("Measure again")
   expect question(tab) == "" and draft(tab) == "1.6 m, 144°, Pinned in D2"
