@@ -39,6 +39,10 @@ unknown, and needles that have been fooled can question a good ribbon or pass a 
 
 ## The rules that it keeps
 
+"Proved", here and under "A day's work", is about the game's rules. That the page gives a rule the
+right round or guess, and then shows and saves its answer, is only tested unless a line says more.
+The proofs don't rule out a panic. REVIEWS.md has the cases where the page is known to break a rule.
+
 **Each needle reports an exact whole number of crossings.** Positions are whole tenths of a
 millimeter, and the thread is a chain of straight pieces.
 
@@ -75,8 +79,8 @@ are the cloth's 24 patches, which differ in size.
 **Regions without needles are shown as unknown.** They keep their "?", and the total says that it
 leaves them out.
 
-- Proved: a patch has no estimate exactly when it has no needles. The survey that the page is given
-  lists just those patches as unknown, each once.
+- Proved: a patch has no estimate exactly when it has no needles. Just those patches are listed as
+  unknown, each once.
 - Only tested: that the cloth, the notebook and the ledger show it so.
 
 **The notebook cautions of thin patches.** A patch is thin when it has 1 to 3 needles, aimed or not,
@@ -97,9 +101,9 @@ pressed before that. The rule is proved, and the highlight is only tested.
 **The thread is hidden until the cut, and is then the one that the needles counted.** Before the
 cut, every figure that's shown about it comes from the needles alone.
 
-- Proved: a round gives out its thread only after the cut. That's the puzzle's own thread, and every
-  needle's number is its count of it. Beside that thread, which is private, a round holds only its
-  puzzle, its needles, its handfuls and the guess, and its other functions answer from those.
+- Proved: a round gives out its thread only after the cut. It's the thread of that kind and number,
+  and the one that every needle counted. All else that a round tells comes from its kind and number,
+  its needles, its handfuls and the guess.
 - Checked by the compiler: the rest of the page may call only six named functions of round.stet, so
   a new one can't give anything away. No view, handler or task can lay a puzzle's thread except into
   a round, or cut a round or throw at one except through the player's moves in game.stet, which also
@@ -140,23 +144,23 @@ The chalk, the pin and the hidden thread have no say.
 "Measure again" has the focus, and Escape does the same. Being asked changes nothing, each press is
 judged afresh, and a reload drops the question. "Cut anyway" is an ordinary cut.
 
-- Proved: which ribbons look too short or too long is exactly as above, and is worked out from the
-  ribbon and the needles alone. The page cuts only after that rule has passed a ribbon, or a
-  question has been answered yes.
-- Only tested: that the rule is given the ribbon and needles that are shown, the question's words
-  and focus, that being asked changes nothing, and that the cut is then scored and recorded as
-  usual. test/going_back.py checks that the question goes if Back wakes its page and the guess has
-  since changed.
+- Proved: a ribbon looks too short or too long exactly as above, going by the needles alone. The
+  page never cuts until it has checked a ribbon and found it near enough, or been told yes.
+- Only tested: that the check is of the ribbon that's cut and the needles that are shown. So are the
+  question's words and focus, that being asked changes nothing, and that the cut is then scored and
+  recorded as usual. test/going_back.py checks that the question goes if Back wakes its page and the
+  guess has since changed.
 
 **The result is true to the thread.**
 
 - Proved: a guess's errors are the nearest whole percent, degree and centimeter to how far it is
-  from the measured length, grain and knot. The score is the sum of their points, from 0 to 100, and
-  is 100 exactly when they're at most 2%, 5° and 2 cm. A guess that's no further off in any of the
-  three never scores less.
-- Proved: each needle has as many dots as it counted crossings. The figures for "Looking back" add
-  up just the unknown patches, and just the thin ones, and what the thin ones said is their share of
-  the estimate. Its plain average is the estimate's formula over the whole cloth.
+  from the measured length, grain and knot. The scoring rule adds up their points, from 0 to 100,
+  and gives 100 exactly when they're at most 2%, 5° and 2 cm. A guess that's no further off in any
+  of the three never scores less.
+- Proved: each needle has as many dots as it counted crossings. In "Looking back", the figures for
+  the unknown patches and for the thin ones add up just those patches. Its plain average is the
+  estimate's formula, with the whole cloth as one patch.
+- Only tested: that the score which a round gets, alone or in a day, is the scoring rule's.
 - Only tested: measuring the thread's length, grain and knot, and how much of it each patch holds,
   which are compared with slow, plain versions. Where the dots go, and how many points each part is
   worth, are only tested too. So is that neither grain's line crosses the words of their labels.
@@ -177,11 +181,10 @@ but their threads aren't on it. If the browser can't save, a cut is forgotten al
   shared among tabs, and when the page gives its warning. A browser has no lock on what it saves, so
   of two cuts in different tabs within a few milliseconds, one may be lost.
 
-The proofs are about calls that return, and don't rule out a panic. They stop at the values that the
-views and the canvas are given. The estimate of the grain, the ± margin (one standard error), the
-caution of needles that point one way, and everything on the page are only tested. The tests read
-the canvas's words and numbers as they're handed to the browser, and then look for their ink in the
-picture, where they can only tell a 0 from a 1. They don't hear the sound.
+The estimate of the grain, the ± margin (one standard error) and the caution of needles that point
+one way are only tested. The tests read the canvas's words and numbers as they're handed to the
+browser, and then look for their ink in the picture, where they can only tell a 0 from a 1. They
+don't hear the sound.
 
 ## A day's work
 
@@ -194,27 +197,27 @@ and at a phone's size too.
 **A day's handfuls thrown and left always add up to 30.** No thread takes more than its kind allows,
 and one that may take no more goes to the guess. Unspent handfuls earn nothing.
 
-- Proved: the handfuls left, those of the threads that have been cut, and those on the cloth add up
-  to 30. A throw takes exactly one, and is refused before the cut only if the day has none left or
-  the thread has had its kind's limit. Cutting and moving on take none, and give none back.
-- Only tested: that the page lays each round with the handfuls that the day allows, and shows them.
+- Proved: the handfuls left, those spent on earlier threads, and those on the cloth add up to 30. A
+  throw takes exactly one, and is refused before the cut only if the day has none left or the thread
+  has had its kind's limit. Cutting and moving on take none, and give none back.
+- Only tested: that each thread starts with the handfuls that the day allows, and that they're shown.
 
 **A day's total is the sum of its six scores, and each of its threads is cut once.**
 
-- Proved: a day takes only the cut round of its next thread, and keeps that round's own score and
-  handfuls. No cut is undone or made again. The total is the sum of those scores.
-- Only tested: that the points so far and the card show them.
+- Proved: a day records its threads in order, each once and only after its cut, with that round's
+  score and handfuls. It never changes what it has recorded. The total is the sum of those scores.
+- Only tested: that the points so far and the card show them, and that a reload or Back undoes no cut.
 
 **A day with a thread that had been seen never changes the best day.** Each cut is an ordinary cut.
 The total is recorded at the sixth, if all six were first cuts. The page says that the day doesn't
 count whenever one of its cuts was a repeat, or a thread that's still to be cut has been seen. Once
 a cut has been made under that warning, it stays, even if the thread drops out of the last 1,000.
 
-- Proved: a day raises the best day to its total if it's finished, all six were first cuts and none
-  was made under the warning. Otherwise it changes nothing. Whether a cut was a first is what the
-  list of seen threads said of that thread. The warning's rule is as it's given above.
-- Only tested: that the warning is shown, that it's noted before each cut, and that the best day is
-  saved, shared among tabs and listed.
+- Proved: a day counts only if it's finished, all six cuts were noted as firsts, and none was noted
+  as made under the warning. The best day is then the higher of its total and the old best, and
+  otherwise doesn't change. The warning is due exactly as above.
+- Only tested: that each cut is noted rightly, by the browser's list of seen threads. So is that the
+  warning is shown, and that the best day is saved at the sixth cut, shared among tabs and listed.
 
 **Nothing that's done in a day's tab gives a handful back.** From the day's start, a reload or its
 own link brings back the pincushion, the scores and the round in hand. After a cut, that's the next
