@@ -67,3 +67,73 @@ README.md names each of these gaps. I tried them, and they could hurt a player.
   It scores 90, the day still has 30 handfuls, and there's no line to say that it doesn't count.
 - **A reload while a day's thread unwinds skips its result.** The points are kept, but the page goes
   on to the next thread, and that guess's errors and "Looking back" are never shown.
+
+## 2027-01-09, a second look, of d02e682
+
+I looked where the review above didn't, in the built site in Chromium: the narrowest and shortest
+windows, large text, high contrast, less motion, the order of the focus, sorting the ledger, drags
+that end off the cloth, double taps between stages, a refused clipboard, best scores in their oldest
+form and a crash of the GPU. The notes that the page asked to play matched the counts. Touch was
+emulated, and I didn't try a screen reader or another browser. The code hasn't changed, so the three
+bugs above still stand.
+
+I found no wrong count, estimate or score, and no panic. On Nos. 1,001 to 3,000 of every kind,
+scattering all over averaged within 1% of the true length. That was within the ± in 81% to 87% of
+rounds after ten or twelve throws, and in 37% to 61% after two or three.
+
+### Bugs, worst first
+
+Each begins in a browser with nothing saved.
+
+**4. On a narrow phone, the needles' angle can't be chosen.**
+
+- Input: on a touch screen of 320 × 568, open `?kind=combed&thread=2`, tap "One way", and try to
+  turn the needles to 60°.
+- Right: a slider turns them. README.md says that they fall "all one way at an angle that you
+  choose", and the notebook asks for "0°, 60° and 120°" to find the grain.
+- Seen: there's no slider, only a small needle and "0°". No tap or drag between them changes it. At
+  344 wide, the slider is no wider than its knob, and a drag goes straight from 0° to 165°. At 360,
+  all twelve angles lie within about 16 pixels. At 375, the slider vanishes too if the browser's
+  text size is 20 pixels in place of 16. These widths may differ a little with a phone's own font.
+
+**5. On a phone, "How it works" opens at its end.**
+
+- Input: on a touch screen of 375 × 667, open the site, and tap "How it works".
+- Right: it opens at its heading, as "Ledger" and "Threads" do, since it's read from the top.
+- Seen: it's scrolled down by 857 pixels, and starts partway through a sentence about the knot. The
+  heading, the picture, "Length" and "Grain" are all out of sight. It opens at its end at 390 × 844,
+  412 × 915 and 844 × 390 too, and a laptop's window of 1366 × 650 loses the heading.
+
+**6. On a large phone held sideways, the thread unwinds out of sight.**
+
+- Input: on a touch screen of 932 × 340, which allows for the browser's bars, open
+  `?kind=skein&thread=2`. Scatter all over five times, guess 15.9 m, 144° and D2, and cut.
+- Right: the ribbon and the thread are in view, as they are at 844 × 340. SPEC.md says that "the
+  thread unwinds beside it".
+- Seen: the tape, the ribbon and the laid-out thread are all below the window, from the cut to the
+  result. They show only if the player scrolls on toward the foot of the page. 915 × 330 is the same.
+
+**7. "densest knot" can cover a grain's label.**
+
+- Input: at 375 × 667, open `?kind=decoys&thread=39`. Guess 20.7 m and 11°, pin the seam between F1
+  and F2, cut, and skip to the result.
+- Right: all three labels can be read. The ticket asked to keep even a dashed line off these words.
+- Seen: "true grain" is cut down to "rain", so the two red labels read "densest knot rain". At
+  1280 × 800 it loses its first letters. On `?kind=thimble&thread=163`, with 178° and a pin in the
+  upper half of F2, "your grain" is covered on the phone in the same way. By the labels' sizes, a good
+  guess on a phone meets some overlap on about one thread in fifty.
+
+### For the owner to decide
+
+README.md names the first two of these gaps.
+
+- **Fooled needles can question a perfect ribbon, with no caution to say why.** On
+  `?kind=combed&thread=1`, scatter all over six times at random, and six times one way at 15°. The
+  notebook says "9.1 m ± 1.0 m", and cautions of nothing. The thread is 13.93 m, yet 13.9 m brings
+  "That ribbon looks too long." A player who heeds it and copies the notebook loses all 50 points.
+- **Closing a day's tab loses the day for good.** On `?day=2`, cut the first thread for 90, close
+  the tab, and open the link again. It's back at thread 1 with 0 points, and can no longer count.
+  Nothing on the page says that a day lasts only as long as its tab.
+- **In high contrast (forced colors), the notebook's bars for the grain are blank,** and so are the
+  pincushion's pins. On black, the small needles that show an angle can hardly be seen. The figures
+  in words remain.
