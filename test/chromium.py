@@ -1,0 +1,108 @@
+"""Drives Chromium itself, on the built site, for what Stet's page tests can't reach."""
+import contextlib
+import functools
+import http.server
+import json
+import os
+import shutil
+import signal
+import socket
+import subprocess
+import sys
+import tempfile
+import threading
+import time
+
+CHROMIUM = os.environ.get("CHROME_PATH") or shutil.which("chromium")
+BUTTON = """[...document.querySelectorAll('button')]
+    .find(it => (it.ariaLabel ?? it.innerText.trim()) == '{}')"""
+
+
+class Files(http.server.SimpleHTTPRequestHandler):
+    def log_message(self, *_):
+        pass
+
+
+class Tab:
+    """Speaks the DevTools protocol, whose messages are JSON and end with a zero byte."""
+
+    def __init__(self, pipe, site):
+        self.pipe, self.site, self.unread, self.calls, self.session = pipe, site, b"", 0, {}
+        target = self.call("Target.createTarget", url="about:blank")["targetId"]
+        self.session = self.call("Target.attachToTarget", targetId=target, flatten=True)
+
+    def call(self, method, **params):
+        self.calls += 1
+        request = {"id": self.calls, "method": method, "params": params, **self.session}
+        self.pipe.sendall(json.dumps(request).encode() + b"\0")
+        while True:
+            while b"\0" not in self.unread:
+                self.unread += self.pipe.recv(65536) or sys.exit("Chromium has gone.")
+            message, self.unread = self.unread.split(b"\0", 1)
+            reply = json.loads(message)
+            if reply.get("id") == self.calls:
+                return reply.get("result", {})
+
+    def run(self, code):
+        reply = self.call("Runtime.evaluate", expression=code, userGesture=True, returnByValue=True)
+        return reply.get("result", {}).get("value")
+
+    def expect(self, code, wanted):
+        deadline = time.monotonic() + 30
+        while (found := self.run(code)) != wanted:
+            if time.monotonic() > deadline:
+                sys.exit(f"{code} is {found!r}, and should be {wanted!r}.")
+            time.sleep(0.1)
+
+    def visit(self, address):
+        self.run("window.isLeft = true")
+        self.call("Page.navigate", url=self.site + address)
+        self.expect("!window.isLeft && !!document.querySelector('.sheet')", True)
+
+    def click(self, label):
+        self.expect(f"{BUTTON.format(label)}.disabled", False)
+        self.run(f"{BUTTON.format(label)}.click()")
+
+    def slide(self, label, value):
+        slider = f"document.querySelector('[aria-label=\"{label}\"]')"
+        self.expect(f"!!{slider}", True)
+        self.run(f"""
+            {slider}.value = {value};
+            {slider}.dispatchEvent(new Event('input', {{bubbles: true}}))""")
+
+    def pull_ribbon(self, meters):
+        self.slide("Length of the ribbon", round(meters * 10_000))
+        self.expect("document.querySelector('#ribbon').innerText", f"{meters} m")
+
+    def pin(self):
+        self.run("document.querySelector('canvas').focus()")
+        self.call("Input.dispatchKeyEvent", type="keyDown", key="ArrowLeft")
+
+
+@contextlib.contextmanager
+def open_tab(seconds):
+    """Gives a tab of a new browser, and ends the script if it's used for longer than this."""
+    if not CHROMIUM:
+        with open(os.environ["SKIP_FILE"], "w") as reason:
+            reason.write("Chromium isn't on PATH, and CHROME_PATH isn't set.")
+        sys.exit()
+
+    signal.signal(signal.SIGALRM, lambda *_: sys.exit("This took too long."))
+    signal.alarm(seconds)
+    files = functools.partial(Files, directory=os.environ["SITE"])
+    server = http.server.ThreadingHTTPServer(("127.0.0.1", 0), files)
+    threading.Thread(target=server.serve_forever, daemon=True).start()
+
+    # Chromium reads from descriptor 3, and writes to 4. It can't have its own sandbox as root.
+    ours, its = socket.socketpair()
+    with tempfile.TemporaryDirectory(ignore_cleanup_errors=True) as profile:
+        flags = ["--headless", "--remote-debugging-pipe", f"--user-data-dir={profile}"]
+        flags += ["--disable-background-networking"] + ["--no-sandbox"] * (os.getuid() == 0)
+        command = ["sh", "-c", 'exec "$@" 3<&0 4<&0', "sh", CHROMIUM, *flags]
+        browser = subprocess.Popen(command, stdin=its, stderr=subprocess.DEVNULL)
+        its.close()
+        try:
+            yield Tab(ours, f"http://127.0.0.1:{server.server_port}")
+        finally:
+            browser.terminate()
+            browser.wait()
