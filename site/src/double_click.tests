@@ -1,6 +1,10 @@
 import test_tabs { BrowserTab, css, wait }
-import ./playing { canvas, guess, middle_of, open_game, point, scatter_all_over, text_of, throw }
-import ./playing_days { at_start, choose, cut_poorly, open_day, standing }
+import ./drawing/layout { Place }
+import ./playing {
+  canvas, draft, guess, middle_of, open_game, open_phone, point, scatter_all_over, set_guess,
+  text_of, throw,
+}
+import ./playing_days { at_start, choose, cut_poorly, open_day, see_result, standing }
 import ./rules/puzzle { Kind }
 
 with test_tabs
@@ -136,4 +140,70 @@ test "a double click on a list entry that lies under Leave doesn't leave the day
   tab.point_at(css(".threads"), leave.x + 10.0 - list.x, leave.y + 10.0 - list.y)
   tab.double_click(css(".threads"))
   expect tab.is_visible("Leave this day?")
+}
+
+const page = css("html")
+
+type Pointer = finger | mouse
+
+// Presses a place in the window, whatever is there.
+fn press_at(tab: BrowserTab, pointer: Pointer, at: Place) {
+  front = if tab.count(css("dialog")) > 0 { css("dialog") } else { page }
+  corner = tab.bounding_box(front)
+  if pointer == :mouse {
+    tab.point_at(front, at.x - corner.x, at.y - corner.y)
+    tab.pointer_down()
+    tab.pointer_up()
+  } else {
+    tab.finger_down(front, at.x - corner.x, at.y - corner.y)
+    tab.finger_up()
+  }
+}
+
+fn press_twice(tab: BrowserTab, pointer: Pointer, at: Place) {
+  wait(600ms)
+  press_at(tab, pointer, at)
+  wait(150ms)
+  press_at(tab, pointer, at)
+}
+
+fn center(tab: BrowserTab, target: Str) -> Place {
+  box = tab.bounding_box(target)
+  Place { x: box.x + box.width / 2.0, y: box.y + box.height / 2.0 }
+}
+
+test "a double tap on Back to the cloth leaves the ribbon as it was" {
+  tab = open_phone("/?day=2", 375, 667)
+  scatter_all_over(tab, 5)
+  set_guess(tab, 159, 144, "D2")
+  tab.scroll_by(page, 0.0, -2000.0)
+  tab.tap("How it works")
+  tab.scroll_by(css("dialog"), 0.0, 5000.0)
+  press_twice(tab, :finger, center(tab, "Back to the cloth"))
+  expect tab.count(css("dialog")) == 0 and draft(tab) == "15.9 m, 144°, Pinned in D2"
+
+  wait(1s)
+  tab.tap("Cut the ribbon")
+  expect see_result(tab) == 90 and text_of(tab, "#handfuls") == "25 handfuls left in the day."
+}
+
+test "a double press on Measure again leaves the sliders alone, and a later press moves one" {
+  set_time_limit(2m)
+  (width, height, pointer) =
+    each((844, 390, Pointer.finger), (667, 375, Pointer.finger), (667, 375, Pointer.mouse))
+  tab = open_phone("/?day=2", width, height)
+  scatter_all_over(tab, 5)
+  set_guess(tab, 16, 144, "D2")
+  cut = tab.bounding_box("Cut the ribbon")
+  tab.scroll_by(page, 0.0, cut.y + cut.height - F64(height))
+  tab.tap("Cut the ribbon")
+  wait(600ms)
+  var at = center(tab, "Measure again")
+  if pointer == :mouse { at.y = tab.bounding_box("Measure again").y + 4.0 }
+  press_twice(tab, pointer, at)
+  expect tab.count(css("dialog")) == 0 and draft(tab) == "1.6 m, 144°, Pinned in D2"
+
+  wait(1s)
+  press_at(tab, pointer, center(tab, "Length of the ribbon"))
+  expect text_of(tab, "#ribbon") == "12.5 m"
 }

@@ -1,5 +1,5 @@
 // Steps that the page's tests share.
-import test_tabs { BrowserTab, TestColor, css, open_tab, wait }
+import test_tabs { BrowserTab, TestColor, css, open_blank_tab, open_tab, wait }
 import ./drawing/layout { Place }
 import ./rules/helpers
 import ./rules/puzzle { Kind }
@@ -13,6 +13,16 @@ pub fn open_game(kind: Kind = :skein, number: Int = 1, browser: Str = "tab") -> 
 pub fn open_at(address: Str, browser: Str = "tab") -> BrowserTab {
   tab = open_tab(address, browser: browser)
   tab.resize(1280, 800)
+  tab.set_frame_rate(10)
+  wait(300ms)
+  tab
+}
+
+pub fn open_phone(address: Str, width: Int, height: Int) -> BrowserTab {
+  tab = open_blank_tab()
+  tab.add_touch_screen()
+  tab.resize(width, height)
+  tab.visit(address)
   tab.set_frame_rate(10)
   wait(300ms)
   tab
@@ -58,6 +68,11 @@ pub fn guess(tab: BrowserTab, ribbon: Int, grain: Int, knot: Str) {
   set_guess(tab, ribbon, grain, knot)
   tab.click("Cut the ribbon")
   expect tab.count(css(".guesses")) == 0
+}
+
+// The guess that's being made, which shows only while the cloth is covered.
+pub fn draft(tab: BrowserTab) -> Text {
+  "{text_of(tab, "#ribbon")}, {tab.value("Angle of the grain")}°, {text_of(tab, "#pin")}"
 }
 
 pub fn best_scores(tab: BrowserTab) -> List<Text> {

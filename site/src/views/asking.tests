@@ -2,7 +2,7 @@
 import test_tabs { BrowserTab, css, wait }
 import ../drawing/layout { Place }
 import ../playing {
-  best_scores, canvas, guess, on_screen, open_game, scatter_all_over, set_guess, text_of,
+  best_scores, canvas, draft, guess, on_screen, open_game, scatter_all_over, set_guess, text_of,
 }
 import ../playing_days { move_on, needle_count, notebook_length, open_day, see_result }
 
@@ -24,11 +24,6 @@ fn open_skein() -> BrowserTab {
 fn press_cut(tab: BrowserTab, ribbon: Int, grain: Int, knot: Str) {
   set_guess(tab, ribbon, grain, knot)
   tab.click("Cut the ribbon")
-}
-
-// The guess that's being made, which shows only while the cloth is covered.
-fn draft(tab: BrowserTab) -> Text {
-  "{text_of(tab, "#ribbon")}, {tab.value("Angle of the grain")}°, {text_of(tab, "#pin")}"
 }
 
 fn shows_seen_line(tab: BrowserTab) -> Bool { tab.count(css(".seen")) > 0 }
