@@ -1,4 +1,4 @@
-import test_tabs { BrowserTab, css, wait }
+import test_tabs { BoundingBox, BrowserTab, css, wait }
 import ./drawing/layout { Place }
 import ./playing {
   canvas, draft, guess, middle_of, open_game, open_phone, point, scatter_all_over, set_guess,
@@ -144,7 +144,8 @@ test "a double click on a list entry that lies under Leave doesn't leave the day
 
 const page = css("html")
 
-type Pointer = finger | mouse
+// A finger that slips as it comes down again makes a drag, and not a tap.
+type Pointer = mouse | finger | slipping_finger
 
 // Presses a place in the window, whatever is there.
 fn press_at(tab: BrowserTab, pointer: Pointer, at: Place) {
@@ -156,13 +157,17 @@ fn press_at(tab: BrowserTab, pointer: Pointer, at: Place) {
     tab.pointer_up()
   } else {
     tab.finger_down(front, at.x - corner.x, at.y - corner.y)
+    if pointer == :slipping_finger {
+      tab.finger_move(front, at.x - corner.x - 25.0, at.y - corner.y)
+    }
+
     tab.finger_up()
   }
 }
 
 fn press_twice(tab: BrowserTab, pointer: Pointer, at: Place) {
   wait(600ms)
-  press_at(tab, pointer, at)
+  press_at(tab, if pointer == :mouse { :mouse } else { :finger }, at)
   wait(150ms)
   press_at(tab, pointer, at)
 }
@@ -206,4 +211,72 @@ test "a double press on Measure again leaves the sliders alone, and a later pres
   wait(1s)
   press_at(tab, pointer, center(tab, "Length of the ribbon"))
   expect text_of(tab, "#ribbon") == "12.5 m"
+}
+
+// Each way for a press to take a dialog away. With no button, it's a press outside the dialog.
+table Closing | opener: Str      | button: Str? {
+  help        | "How it works"   | "Back to the cloth"
+  ledger      | "Ledger"         | "Close"
+  list        | "Threads"        | "Close"
+  question    | "Cut the ribbon" | "Measure again"
+  outside     | "How it works"   | none
+}
+
+// Opens the dialog without scrolling the page, and gives the box in which a press closes it.
+fn Closing.open(self, tab: BrowserTab) -> BoundingBox {
+  tab.fire_event(@opener, "click")
+  wait(600ms)
+  dialog = tab.bounding_box(css("dialog"))
+  button = @button else return BoundingBox { ..dialog, y: dialog.y + dialog.height, height: 10.0 }
+  tab.scroll_by(css("dialog"), 0.0, 5000.0)
+  tab.bounding_box(button)
+}
+
+test "whatever control lies beneath a dialog, the second press that closes it changes nothing" {
+  set_time_limit(4m)
+  (pointer, is_guessing) = (each(Pointer.all), each(false, true))
+  controls = css("canvas, .sheet :is(input, button)")
+  tab = open_phone("/?kind=skein&thread=2", 375, 360)
+  tab.set_reduced_motion(true)
+  scatter_all_over(tab, 5)
+  tab.click("One way")
+  if is_guessing { set_guess(tab, 16, 144, "D2") }
+
+  before = text_of(tab, ".sheet")
+  var pressed = Set<Int>()
+  for closing in Closing.all.filter(it => is_guessing or it != :question) {
+    closer = closing.open(tab)
+    tab.press("escape")
+    for i in 0..tab.count(controls) {
+      control = tab.bounding_boxes(controls)[i]
+      (left, right) =
+        (max(control.x, closer.x), min(control.x + control.width, closer.x + closer.width))
+      if right - left < 10.0 { continue }
+
+      at = Place { x: (left + right) / 2.0, y: closer.y + closer.height / 2.0 }
+      tab.scroll_by(page, 0.0, control.y + control.height / 2.0 - at.y)
+      _ = closing.open(tab)
+      press_twice(tab, pointer, at)
+      expect tab.count(css("dialog")) == 0 and text_of(tab, ".sheet") == before
+
+      beneath = tab.bounding_boxes(controls)[i]
+      if beneath.y < at.y < beneath.y + beneath.height { pressed.add(i) }
+    }
+  }
+
+  expect pressed.size == tab.count(controls)
+}
+
+test "the second press that dismisses a toast doesn't pull the ribbon beneath it" {
+  set_time_limit(2m)
+  tab = open_phone("/?kind=skein&thread=2", 375, 400)
+  guess(tab, 159, 144, "D2")
+  _ = see_result(tab)
+  tab.click("Copy a link to this thread")
+  tab.click("Another like this")
+  tab.scroll_by(page, 0.0, -2000.0)
+  expect tab.bounding_box("Dismiss").overlaps(tab.bounding_box(canvas))
+  press_twice(tab, each(Pointer.all), center(tab, "Dismiss"))
+  tab.click("Make your guess")
+  expect tab.count(css(".toast")) == 0 and text_of(tab, "#ribbon") == "0.0 m"
 }
