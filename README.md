@@ -131,8 +131,10 @@ cut, every figure that's shown about it comes from the needles alone.
 **A slip doesn't cost you the round.** These are only tested.
 
 - A reload brings back the same thread, needles and guess.
-- If a click opens or closes a dialog, or moves the game on a stage, another within half a second in
-  the same place is ignored. Quick clicks on a patch, or on "Scatter all over", each throw a handful.
+- If a click or tap opens or closes a dialog, moves the game on a stage, or leaves another control
+  where it landed, a second within half a second in the same place is ignored, whatever lies beneath
+  it. It may still scroll the page. Quick clicks on a patch, or on "Scatter all over", each throw a
+  handful.
 - The picture takes every touch, so it never fills the window, and there's always room to scroll.
 
 **The page asks before it cuts a ribbon that's far from what the needles say.** A ribbon looks too

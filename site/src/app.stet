@@ -51,11 +51,7 @@ claim before Day.record(_, played, was_first) {
 with Lettering = Ink {}
 
 view Page() {
-  <div
-    class="page dark"
-    on.keydown.escape={hand.let_go()}
-    on.mount={double_click.ignore_strays(element)}
-  >
+  <div class="page dark" on.keydown.escape={hand.let_go()} on.mount={double_click.ignore_strays()}>
     <Masthead/>
     <main class.day-done={game.card is not none}>
       if game.card is none { <div class="worktable"><Worktable/></div> }

@@ -1,46 +1,86 @@
-// A double click's first press may close a dialog or end a stage. Its second then lands on
-// something that the player never aimed at. Stet drops that press for a button, and this does for
-// the canvas.
+// A double click's first press may close a dialog, end a stage or shift the page. Its second then
+// lands on something that the player never aimed at, so that stray press is ignored.
 import browser
 import ./game { Stage }
 import ./rules/puzzle { Puzzle }
 import ./views/guessing
 import ./views/masthead { Opened }
 
-// What decides which controls are on the page.
-data Showing { puzzle: Puzzle, stage: Stage, is_unwinding: Bool, is_asking: Bool, opened: Opened }
-
-live showing = Showing {
-  puzzle: game.round.puzzle,
-  stage: game.stage,
-  is_unwinding: game.ending.is_running,
-  is_asking: guessing.is_asking,
-  opened: masthead.opened,
+// What decides the meaning of a press at some place in the window.
+data Showing {
+  control: browser.Element?,
+  puzzle: Puzzle,
+  stage: Stage,
+  is_unwinding: Bool,
+  is_asking: Bool,
+  opened: Opened,
 }
 
-// `meant_for` is what was showing at the first of a quick run of presses.
-data Press { x: F64, y: F64, time: F64, meant_for: Showing }
+fn showing_at(x: F64, y: F64) -> Showing {
+  Showing {
+    control: document.element_from_point(x, y)?.closest("button, input, canvas"),
+    puzzle: game.round.puzzle,
+    stage: game.stage,
+    is_unwinding: game.ending.is_running,
+    is_asking: guessing.is_asking,
+    opened: masthead.opened,
+  }
+}
 
-// The presses of one run are this close, in milliseconds and in pixels.
-const longest_pause = 500.0
+// This goes by the page's clock, since a page test doesn't simulate an event's own time stamp.
+data Press { x: F64, y: F64, time: MonotonicTime, meant_for: Showing }
+
+// The presses of a double click are this close, in time and in pixels.
+const longest_pause = 500ms
 const widest_slip = 30.0
 
-var latest: Press? = none
+// The latest press that counted, and whether one that came after it is being ignored.
+var counted: Press? = none
+var is_stray = false
 
-// This listener hears a press before any handler does.
-pub fn ignore_strays(page: HTMLElement) {
-  page.on_pointerdown(event => {
-    (x, y, time) = (event.client_x, event.client_y, event.time_stamp)
-    meant_for = match @latest {
-      some(last) if last.is_just_before(x, y, time) => last.meant_for
-      else => @showing
-    }
+// The listeners that capture hear each part of a press before any handler does.
+pub fn ignore_strays() {
+  document.on_pointerdown(event => judge(event), capture: true)
+  document.on_click(
+    event => if @is_stray and is_by_pointer(event) { event.stop_propagation() },
+    capture: true,
+  )
 
-    @latest = Press { x, y, time, meant_for }
-    if meant_for != @showing { event.stop_propagation() }
-  }, capture: true)
+  // The browser moves a slider by itself. A touch anywhere else may still scroll the page.
+  document.on_mousedown(event => if @is_stray { event.prevent_default() }, capture: true)
+  document.on_touchstart(
+    event => if @is_stray and event.target?.as<HTMLInputElement>() is not none {
+      event.prevent_default()
+    },
+    capture: true,
+    passive: false,
+  )
+
+  // The pause begins once a click has been answered, however long that took. A swipe has none.
+  window.on_click(event => if is_by_pointer(event) { restart_pause() })
+  window.on_pointercancel(_ => @counted = none)
 }
 
-fn Press.is_just_before(self, x: F64, y: F64, time: F64) -> Bool {
-  time - @time < longest_pause and (x - @x).hypot(y - @y) < widest_slip
+fn judge(event: browser.PointerEvent) {
+  (x, y) = (event.client_x, event.client_y)
+  @is_stray = @counted is some(last)
+    and Clock.monotonic() - last.time < longest_pause
+    and (x - last.x).hypot(y - last.y) < widest_slip
+    and last.meant_for != showing_at(last.x, last.y)
+
+  if not @is_stray {
+    @counted = Press { x, y, time: Clock.monotonic(), meant_for: showing_at(x, y) }
+    return
+  }
+
+  event.stop_propagation()
+
+  // Someone who's clicking away at the cloth as the handfuls run out has to pause before they pin.
+  if event.target?.as<HTMLCanvasElement>() is not none { restart_pause() }
 }
+
+fn restart_pause() {
+  if edit @counted is some(last) { last.time = Clock.monotonic() }
+}
+
+fn is_by_pointer(click: UIEvent) -> Bool { click.detail > 0 }

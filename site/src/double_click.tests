@@ -224,6 +224,8 @@ table Closing | opener: Str      | button: Str? {
 
 // Opens the dialog without scrolling the page, and gives the box in which a press closes it.
 fn Closing.open(self, tab: BrowserTab) -> BoundingBox {
+  wait(600ms)
+  press_at(tab, :mouse, Place { x: 2.0, y: 2.0 })
   tab.fire_event(@opener, "click")
   wait(600ms)
   dialog = tab.bounding_box(css("dialog"))
@@ -272,11 +274,52 @@ test "the second press that dismisses a toast doesn't pull the ribbon beneath it
   tab = open_phone("/?kind=skein&thread=2", 375, 400)
   guess(tab, 159, 144, "D2")
   _ = see_result(tab)
-  tab.click("Copy a link to this thread")
-  tab.click("Another like this")
+  for button in ["Copy a link to this thread", "Another like this"] {
+    wait(600ms)
+    tab.click(button)
+  }
+
   tab.scroll_by(page, 0.0, -2000.0)
   expect tab.bounding_box("Dismiss").overlaps(tab.bounding_box(canvas))
   press_twice(tab, each(Pointer.all), center(tab, "Dismiss"))
   tab.click("Make your guess")
   expect tab.count(css(".toast")) == 0 and text_of(tab, "#ribbon") == "0.0 m"
+}
+
+test "a button that was uncovered takes presses after half a second, however quick they are" {
+  tab = open_game()
+  at = center(tab, "Scatter all over") + Place { x: 60.0, y: 0.0 }
+  tab.click("How it works")
+  for _ in 0..4 {
+    wait(300ms)
+    press_at(tab, :mouse, at)
+  }
+
+  expect text_of(tab, "#handfuls") == "10 handfuls left"
+}
+
+test "clicking away at a patch as the handfuls run out pins nothing" {
+  tab = open_game(kind: :thimble)
+  for _ in 0..7 {
+    throw(tab, "E4", "E4")
+    wait(300ms)
+  }
+
+  expect text_of(tab, "#pin") == "Click the cloth to pin it."
+}
+
+test "quick swipes all scroll, even from where a dialog has just been closed" {
+  tab = open_phone("/?kind=skein&thread=2", 844, 340)
+  at = Place { x: 40.0, y: 300.0 }
+  tab.tap("How it works")
+  wait(600ms)
+  press_at(tab, :finger, at)
+  for _ in 0..4 {
+    wait(150ms)
+    scrolled = -tab.bounding_box(page).y
+    tab.finger_down(page, at.x, scrolled + at.y)
+    tab.finger_move(page, at.x, scrolled + at.y - 100.0)
+    tab.finger_up()
+    expect -tab.bounding_box(page).y > scrolled + 50.0
+  }
 }

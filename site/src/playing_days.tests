@@ -1,5 +1,5 @@
 // Steps that the tests of a day's work share.
-import test_tabs { BrowserTab, css }
+import test_tabs { BrowserTab, css, wait }
 import ./playing { guess, open_at, scatter_all_over, text_of }
 
 // A thread's handfuls, what the notebook then says, the day's handfuls left, the guess and its
@@ -40,7 +40,11 @@ pub fn see_result(tab: BrowserTab) -> Int {
   text_of(tab, "#score").cut(' ').0.to_int() else panic("there's no score")
 }
 
-pub fn move_on(tab: BrowserTab) { tab.click(css(".sheet footer button")) }
+// On a phone, the test may scroll this button to just where the last one was clicked.
+pub fn move_on(tab: BrowserTab) {
+  wait(600ms)
+  tab.click(css(".sheet footer button"))
+}
 
 // Plays one thread well, as far as its result. The first is at place 0.
 pub fn play_thread_well(tab: BrowserTab, place: Int) {
