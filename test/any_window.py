@@ -1,0 +1,100 @@
+#!/usr/bin/env python3
+"""Checks the page's layout in windows from 320 by 300 pixels, with text of 16 and of 20 pixels.
+
+Stet's page tests can't set the browser's text size, so this drives Chromium itself.
+"""
+import sys
+
+from chromium import open_tab
+
+# The layout changes at 48 and 56 times the text's size.
+WIDTHS = [320, 344, 360, 375, 412, 480, 568, 667, 767, 768, 844, 895, 896, 960, 1119, 1120, 1920]
+
+# Each control has to lie within the margins of whatever holds it, and hold its own words.
+UNUSABLE = """[...document.querySelectorAll('button, input, select, output')].flatMap(control => {
+    if (!control.checkVisibility() || control.closest('.ledger')) return [];
+    const holder = control.closest('dialog, section, .masthead, body');
+    const [box, room] = [control, holder].map(it => it.getBoundingClientRect());
+    const style = getComputedStyle(holder), name = control.ariaLabel ?? control.innerText;
+    const left = Math.max(room.left + parseFloat(style.paddingLeft), 0);
+    const right = Math.min(room.right - parseFloat(style.paddingRight), innerWidth);
+    if (box.left < left - 1 || box.right > right + 1) return [`${name} sticks out`];
+    if (control.scrollWidth > control.clientWidth + 1) return [`${name} is cut short`];
+    if (control.type == 'range' && box.width < 120) return [`${name} is ${box.width} long`];
+    return [];
+}).concat([...document.querySelectorAll('html, dialog')]
+    .filter(it => it.scrollWidth > it.clientWidth).map(it => `${it.localName} scrolls sideways`))"""
+
+faults = []
+
+
+def resize(tab, width, height):
+    tab.call("Emulation.setDeviceMetricsOverride",
+             width=width, height=height, deviceScaleFactor=1, mobile=False)
+    tab.expect("[innerWidth, innerHeight]", [width, height])
+
+
+def note(tab, found):
+    where = tab.run("""`${innerWidth} by ${innerHeight}, with text of ${
+        getComputedStyle(document.documentElement).fontSize}`""")
+    faults.extend(f"At {where}: {fault}." for fault in found)
+
+
+def check_widths(tab, showing):
+    tab.expect(f"document.body.innerText.includes('{showing}')", True)
+    for width in WIDTHS:
+        resize(tab, width, 568)
+        note(tab, tab.run(UNUSABLE))
+
+
+def guess(tab, meters):
+    tab.click("Make your guess")
+    tab.pull_ribbon(meters)
+    tab.slide("Angle of the grain", 144)
+    tab.pin()
+
+
+def check_controls(tab):
+    """Goes through every screen. The thread after Combed has the longest name."""
+    tab.visit("/?kind=combed&thread=2")
+    tab.click("Scatter all over")
+    tab.click("One way")
+    tab.slide("Angle of the needles", 165)
+    check_widths(tab, "165°")
+    guess(tab, 0.1)
+    check_widths(tab, "Cut the ribbon")
+    tab.click("Cut the ribbon")
+    check_widths(tab, "Measure again")
+    tab.click("Cut anyway")
+    tab.click("Skip to the result")
+    check_widths(tab, "Next: Crowded corner")
+    for opener, closer in [("Threads", "Close"), ("Ledger", "Close"),
+                           ("How it works", "Back to the cloth")]:
+        tab.click(opener)
+        check_widths(tab, closer)
+        tab.click(closer)
+
+    tab.visit("/?day=2")
+    for _ in range(6):
+        guess(tab, 12.8)
+        tab.click("Cut the ribbon")
+        tab.click("Skip to the result")
+        check_widths(tab, "Looking back")
+        tab.run("document.querySelector('.sheet footer button').click()")
+    check_widths(tab, "Another day")
+    tab.click("Another day")
+    tab.click("Scatter all over")
+    tab.click("Threads")
+    tab.run("document.querySelector('.threads button').click()")
+    check_widths(tab, "Keep playing")
+    tab.click("Leave")
+
+
+for text_size in [16, 20]:
+    with open_tab(seconds=300) as tab:
+        tab.call("Page.enable")
+        tab.call("Page.setFontSizes", fontSizes={"standard": text_size})
+        tab.call("Emulation.setTouchEmulationEnabled", enabled=True)
+        check_controls(tab)
+
+sys.exit("\n".join(dict.fromkeys(faults)) or None)
