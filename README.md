@@ -135,6 +135,11 @@ cut, every figure that's shown about it comes from the needles alone.
   where it landed, a second within half a second in the same place is ignored, whatever lies beneath
   it. It may still scroll the page. Quick clicks on a patch, or on "Scatter all over", each throw a
   handful.
+
+**On a phone, upright or sideways, every control can be used.** These are only tested, in windows
+from 320 pixels wide and 300 high. test/any_window.py tries text of 16 and of 20 pixels.
+
+- Every slider is at least 120 pixels long, and every button is inside its card.
 - The picture takes every touch, so it never fills the window, and there's always room to scroll.
 
 **The page asks before it cuts a ribbon that's far from what the needles say.** A ribbon looks too

@@ -120,8 +120,9 @@ canvas.playable:focus-visible ~ .keys { display: block; }
 .sheet header { display: flex; margin: 0; align-items: center; justify-content: space-between; gap: 0.5rem; }
 .sheet h2 { margin: 0; font: 600 1.3rem/1.2 var(--font-heading); }
 .sheet p { margin: 0; color: var(--faded-ink); font-size: 0.85rem; line-height: 1.4; }
-.sheet footer { display: flex; gap: 0.5rem; }
+.sheet footer { display: flex; flex-wrap: wrap; gap: 0.5rem; }
 .sheet footer > * { flex: 1 1 auto; }
+.sheet > section > button { height: auto; white-space: normal; }
 
 .sheet > .label { gap: 0.2rem; padding-block: 0.65rem; border-radius: 0.5rem 0.5rem 0 0; background: var(--indigo); color: #fff8ea; }
 .sheet > .label + section { border-top: none; }
@@ -147,17 +148,20 @@ canvas.playable:focus-visible ~ .keys { display: block; }
 main.day-done { grid-template-columns: minmax(0, 30rem); justify-content: center; }
 .day-card tr { --row-background: var(--paper); }
 
-.falls { display: flex; align-items: center; gap: 0.6rem; }
+.falls { display: flex; flex-wrap: wrap; align-items: center; gap: 0.6rem; }
 .falls .segmented { flex: none; }
 
-.slider { display: flex; flex: 1; align-items: center; gap: 0.4rem; min-width: 0; }
+/* A slider takes a line of its own, if a finger wouldn't have 120 pixels of it otherwise. */
+.slider, .guesses dd { flex: 1 1 calc(120px + 5.75rem); min-width: 0; }
+.slider { display: flex; align-items: center; gap: 0.4rem; }
 .slider input { flex: 1; min-width: 0; }
 .slider output { min-width: 2.2em; text-align: right; white-space: nowrap; font-variant-numeric: tabular-nums; }
 
 .direction { flex: none; width: 1.6rem; fill: var(--indigo); stroke: var(--indigo); stroke-width: 0.7; }
 
-.sheet .guesses { gap: 0.2rem; }
-.sheet .guesses > div { align-items: center; min-height: 2rem; }
+.sheet .guesses { grid-template-columns: minmax(0, 1fr); gap: 0.2rem; }
+.sheet .guesses > div { display: flex; flex-wrap: wrap; align-items: center; min-height: 2rem; }
+.guesses dt { width: 3.9rem; }
 .guesses output { min-width: 3.3em; }
 .guesses .missing { color: #96330f; }
 
@@ -217,7 +221,7 @@ dialog.paper:has(.ledger) { width: min(56rem, 100vw - 1rem); }
 .explained dt small { display: block; color: var(--faded-ink); font: 0.75rem var(--font-sans); }
 .explained dd { margin: 0; }
 
-.threads { display: grid; grid-template-columns: repeat(auto-fit, minmax(16rem, 1fr)); gap: 0.6rem; }
+.threads { display: grid; grid-template-columns: repeat(auto-fit, minmax(min(16rem, 100%), 1fr)); gap: 0.6rem; }
 .threads button { display: grid; grid-template-columns: 1fr auto; align-content: start; align-items: baseline; gap: 0.25rem; padding: 0.75rem 0.9rem; border: 1.5px dashed #c3b28e; border-radius: 0.5rem; text-align: left; white-space: normal; }
 .threads button:last-child { grid-column: 1 / -1; }
 .threads button:hover { border-color: var(--thread); background: #fdf8ec; }
