@@ -1,4 +1,4 @@
-import test_tabs { css }
+import test_tabs { BrowserTab, becomes_true, css }
 import ../playing { open_game, throw }
 
 with test_tabs
@@ -36,4 +36,27 @@ test "the help mentions the question about a far-off ribbon, and what it goes by
   tab.click("How it works")
   expect tab.has_text(css("dialog"), "The page asks before it cuts a ribbon that's under half of")
   expect tab.has_text(css("dialog"), "The question goes by your needles alone")
+}
+
+fn is_in_view(tab: BrowserTab, target: Str) -> Bool {
+  (box, frame) = (tab.bounding_box(target), tab.bounding_box(css("dialog")))
+  frame.y <= box.y and box.y + box.height <= frame.y + frame.height
+}
+
+test "the help opens at its heading every time, and keys alone read it to its end and close it" {
+  set_time_limit(2m)
+  (width, height) = each((375, 667), (844, 390), (1366, 650))
+  tab = open_game()
+  tab.resize(width, height)
+  tab.click("How it works")
+  expect is_in_view(tab, css("dialog h2"))
+  tab.scroll_by(css("dialog"), 0.0, 5000.0)
+  tab.click("Back to the cloth")
+
+  tab.press_in("How it works", "enter")
+  expect is_in_view(tab, css("dialog h2")) and not is_in_view(tab, "Back to the cloth")
+  for _ in 0..5 { tab.press("pagedown") }
+  expect becomes_true(5s, () => is_in_view(tab, "Back to the cloth"))
+  tab.press("escape")
+  expect tab.count(css("dialog")) == 0 and tab.is_focused("How it works")
 }
