@@ -3,12 +3,15 @@
 
 Stet's page tests can't set the browser's text size, so this drives Chromium itself.
 """
+import itertools
 import sys
 
 from chromium import open_tab
 
 # The layout changes at 48 and 56 times the text's size.
 WIDTHS = [320, 344, 360, 375, 412, 480, 568, 667, 767, 768, 844, 895, 896, 960, 1119, 1120, 1920]
+HEIGHTS = [300, 340, 400, 480, 568, 667, 1024]
+DIALOGS = [("Threads", "Close"), ("Ledger", "Close"), ("How it works", "Back to the cloth")]
 
 # Each control has to lie within the margins of whatever holds it, and hold its own words.
 UNUSABLE = """[...document.querySelectorAll('button, input, select, output')].flatMap(control => {
@@ -24,6 +27,11 @@ UNUSABLE = """[...document.querySelectorAll('button, input, select, output')].fl
     return [];
 }).concat([...document.querySelectorAll('html, dialog')]
     .filter(it => it.scrollWidth > it.clientWidth).map(it => `${it.localName} scrolls sideways`))"""
+
+HIDDEN_HEADING = """[...document.querySelectorAll('dialog h2')].filter(heading => {
+    const [box, room] = [heading, heading.closest('dialog')].map(it => it.getBoundingClientRect());
+    return box.top < Math.max(room.top, 0) || box.bottom > Math.min(room.bottom, innerHeight);
+}).map(heading => `${heading.innerText} opens with its heading out of view`)"""
 
 faults = []
 
@@ -68,8 +76,7 @@ def check_controls(tab):
     tab.click("Cut anyway")
     tab.click("Skip to the result")
     check_widths(tab, "Next: Crowded corner")
-    for opener, closer in [("Threads", "Close"), ("Ledger", "Close"),
-                           ("How it works", "Back to the cloth")]:
+    for opener, closer in DIALOGS:
         tab.click(opener)
         check_widths(tab, closer)
         tab.click(closer)
@@ -90,11 +97,33 @@ def check_controls(tab):
     tab.click("Leave")
 
 
+def settle(tab):
+    """Waits for any scroll that the page has asked for."""
+    tab.call("Runtime.evaluate", awaitPromise=True, expression="""
+        new Promise(done => requestAnimationFrame(() => requestAnimationFrame(done)))""")
+
+
+def check_dialogs(tab):
+    tab.visit("/?kind=skein&thread=2")
+    tab.click("Scatter all over")
+    guess(tab, 0.1)
+    for window in itertools.product([320, 375, 568, 844, 1366], HEIGHTS):
+        resize(tab, *window)
+        for opener, closer in DIALOGS + [("Cut the ribbon", "Measure again")]:
+            tab.click(opener)
+            tab.expect("!!document.querySelector('dialog[open] h2')", True)
+            settle(tab)
+            note(tab, tab.run(HIDDEN_HEADING))
+            tab.run("document.querySelector('dialog').scrollTop = 9999")
+            tab.click(closer)
+
+
 for text_size in [16, 20]:
     with open_tab(seconds=300) as tab:
         tab.call("Page.enable")
         tab.call("Page.setFontSizes", fontSizes={"standard": text_size})
         tab.call("Emulation.setTouchEmulationEnabled", enabled=True)
         check_controls(tab)
+        check_dialogs(tab)
 
 sys.exit("\n".join(dict.fromkeys(faults)) or None)
