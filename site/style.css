@@ -194,7 +194,7 @@ main.day-done { grid-template-columns: minmax(0, 30rem); justify-content: center
 
 dialog.paper { width: min(44rem, 100vw - 1rem); max-width: none; background: var(--paper); color: var(--ink); }
 .paper > p { margin: 0.4rem 0 0.8rem; }
-.paper h2 { margin: 0; font: 600 1.5rem/1.2 var(--font-heading); }
+.paper h2 { margin: 0; font: 600 1.5rem/1.2 var(--font-heading); outline: none; }
 
 .paper .confirm h2 { margin-bottom: 0.75rem; }
 

@@ -41,7 +41,8 @@ view Sample() {
 
 pub view Help(on.close) {
   <Dialog class="paper light" aria-label="How it works" on.close={on.close()}>
-    <h2>"How it works"</h2>
+    // Otherwise the focus would start at the only button, and scroll to the end.
+    <h2 tabindex="-1" autofocus>"How it works"</h2>
     <p>
       "You never see the thread until you've guessed. All you have is how often it crosses each needle."
     </p>

@@ -57,7 +57,10 @@ pub view Ledger(readings: List<Reading>, ending: Outcome?, on.close) {
   live columns = columns_for(ending is not none)
   live table = data_table.table(@entries, entry => entry.patch, @columns)
 
-  <Dialog class="paper light" aria-label="Ledger" on.close={on.close()}>
+  // In a short window, the table's focus would scroll the heading away.
+  task start_at_top { Window.scroll("ledger", 0, 0) }
+
+  <Dialog id="ledger" class="paper light" aria-label="Ledger" on.close={on.close()}>
     <h2>"Ledger"</h2>
     <p class="note">
       "A patch's estimate is π/2 × its area × its crossings per needle ÷ the needle's 6 cm. More needles make it surer, but they don't make it count for more."

@@ -31,7 +31,10 @@ pub view Threads(on.close) {
     await on.close()
   }
 
-  <Dialog class="paper light" aria-label="Choose a thread" on.close={on.close()}>
+  // In a short window, the first entry's focus would scroll the heading away.
+  task start_at_top { Window.scroll("threads", 0, 0) }
+
+  <Dialog id="threads" class="paper light" aria-label="Choose a thread" on.close={on.close()}>
     <h2>"Choose a thread"</h2>
     <p class="note">
       "Each is tangled afresh every time."
