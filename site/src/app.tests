@@ -1,5 +1,5 @@
 import test_tabs { css, open_tab, wait }
-import ./playing { canvas, guess, open_game, throw }
+import ./playing { canvas, guess, open_game, open_phone, scatter_all_over, text_of, throw }
 import ./playing_days { choose, hurry_through, open_day }
 
 with test_tabs
@@ -43,8 +43,24 @@ test "on a phone that's held sideways, a swipe at the edge scrolls to the button
   tab.finger_down(page, 40.0, scrolled + 380.0)
   tab.finger_move(page, 40.0, scrolled + 10.0)
   tab.finger_up()
-  expect playing.text_of(tab, "#handfuls") == "12 handfuls left"
+  expect text_of(tab, "#handfuls") == "12 handfuls left"
   expect tab.bounding_box("Scatter all over").y < 350.0
+}
+
+test "on a large phone that's held sideways, the whole picture is in view from cut to result" {
+  set_time_limit(2m)
+  (width, height) = each((932, 340), (915, 330), (896, 360), (844, 340), (1024, 400))
+  tab = open_phone("/?kind=skein&thread=2", width, height)
+  scatter_all_over(tab, 5)
+  guess(tab, 159, 144, "D2")
+  for is_unwinding in [true, true, false] {
+    expect tab.is_visible("The thread unwinds…") == is_unwinding
+    picture = tab.bounding_box(canvas)
+    expect picture.y > -1.0 and picture.y + picture.height <= F64(height)
+    wait(6s)
+  }
+
+  expect text_of(tab, "#score") == "90 of 100"
 }
 
 // The picture takes every touch, so the page can only be scrolled from somewhere else.
