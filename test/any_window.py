@@ -6,7 +6,7 @@ Stet's page tests can't set the browser's text size, so this drives Chromium its
 import itertools
 import sys
 
-from chromium import open_tab
+from chromium import BUTTON, open_tab
 
 # The layout changes at 48 and 56 times the text's size.
 WIDTHS = [320, 344, 360, 375, 412, 480, 568, 667, 767, 768, 844, 895, 896, 960, 1119, 1120, 1920]
@@ -32,6 +32,12 @@ HIDDEN_HEADING = """[...document.querySelectorAll('dialog h2')].filter(heading =
     const [box, room] = [heading, heading.closest('dialog')].map(it => it.getBoundingClientRect());
     return box.top < Math.max(room.top, 0) || box.bottom > Math.min(room.bottom, innerHeight);
 }).map(heading => `${heading.innerText} opens with its heading out of view`)"""
+
+# The picture holds the cloth, the tape, the ribbon and the laid-out thread. It takes every touch.
+HIDDEN_PICTURE = """(({top, bottom, left, right, width, height}) => [
+    Math.min(top, left, innerHeight - bottom, innerWidth - right) < -1 && 'the picture is cut off',
+    Math.max(innerWidth - width, innerHeight - height) < 44 && 'there is no room to scroll by',
+].filter(Boolean))(document.querySelector('canvas').getBoundingClientRect())"""
 
 faults = []
 
@@ -118,6 +124,28 @@ def check_dialogs(tab):
             tab.click(closer)
 
 
+def check_endings(tab):
+    """Cuts from anywhere that the button can be, alone and in a day, asked and unasked."""
+    windows = itertools.product([320, 568, 895, 896, 1119, 1120, 1366], [300, 400, 568])
+    ways = itertools.product(["kind=skein&thread", "day"], ["start", "center", "end"], [0.1, 12.8])
+    for number, (window, (link, edge, meters)) in enumerate(zip(windows, itertools.cycle(ways))):
+        resize(tab, *window)
+        tab.visit(f"/?{link}={100 + number}")
+        tab.click("Scatter all over")
+        guess(tab, meters)
+        tab.run(f"{BUTTON.format('Cut the ribbon')}.scrollIntoView({{block: '{edge}'}})")
+        tab.run(f"{BUTTON.format('Cut the ribbon')}.focus()")
+        tab.click("Cut the ribbon")
+        settle(tab)
+        if tab.run("!!document.querySelector('dialog')"):
+            tab.click("Cut anyway")
+        for showing in ["The thread unwinds", "Looking back"]:
+            tab.expect(f"document.body.innerText.includes('{showing}')", True)
+            settle(tab)
+            note(tab, tab.run(HIDDEN_PICTURE))
+            tab.run(f"{BUTTON.format('Skip to the result')}?.click()")
+
+
 for text_size in [16, 20]:
     with open_tab(seconds=300) as tab:
         tab.call("Page.enable")
@@ -125,5 +153,6 @@ for text_size in [16, 20]:
         tab.call("Emulation.setTouchEmulationEnabled", enabled=True)
         check_controls(tab)
         check_dialogs(tab)
+        check_endings(tab)
 
 sys.exit("\n".join(dict.fromkeys(faults)) or None)
