@@ -141,6 +141,8 @@ from 320 pixels wide and 300 high. test/any_window.py tries text of 16 and of 20
 
 - Every slider is at least 120 pixels long, and every button is inside its card.
 - Every dialog opens at its heading. Keys alone scroll "How it works", and Escape closes it.
+- From the cut to the result, the cloth, the tape, the ribbon and the laid-out thread are wholly in
+  view, with no scrolling.
 - The picture takes every touch, so it never fills the window, and there's always room to scroll.
 
 **The page asks before it cuts a ribbon that's far from what the needles say.** A ribbon looks too

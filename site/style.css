@@ -60,7 +60,8 @@ canvas {
 canvas.playable { cursor: crosshair; }
 canvas:focus-visible { outline: 2px solid #ffe296; outline-offset: -2px; border-radius: 0.5rem; }
 
-.worktable { position: sticky; top: 0; }
+/* The whole picture fits the window. It takes every touch, so it leaves some room to scroll by. */
+.worktable { position: sticky; top: 0; width: min(100%, (100svh - 3rem) * 820 / 720); margin-inline: auto; }
 .keys { display: none; position: absolute; inset: auto 0 0.4rem; margin: 0; color: #ffe296; font-size: 0.85rem; text-align: center; pointer-events: none; }
 canvas.playable:focus-visible ~ .keys { display: block; }
 
@@ -230,15 +231,17 @@ dialog.paper:has(.ledger) { width: min(56rem, 100vw - 1rem); }
 .threads .note { grid-column: 1 / -1; }
 
 @media (width < 56rem) {
-  /* The picture takes every touch, so it has to leave some of the window to scroll by. */
-  .worktable { position: relative; width: min(100%, (100svh - 3rem) * 820 / 720); margin-inline: auto; }
+  .worktable { position: relative; }
   .sheet { margin: 0.25rem 0.5rem; }
   .page { padding-inline: 0; }
   .masthead { padding-inline: 0.75rem 0.25rem; }
   h1 { font-size: 1.05rem; line-height: 1.1; }
   .masthead { gap: 0; min-height: 3rem; }
   .masthead button { padding-inline: 0.55rem; }
+  main { grid-template-columns: minmax(0, 1fr); gap: 0; }
+}
+
+@media (width < 56rem) or (height < 30rem) {
   .invitation { font-size: 0.8rem; }
   .invitation strong { font-size: 1.05rem; }
-  main { grid-template-columns: minmax(0, 1fr); gap: 0; }
 }
