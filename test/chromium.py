@@ -78,6 +78,15 @@ class Tab:
         self.run("document.querySelector('canvas').focus()")
         self.call("Input.dispatchKeyEvent", type="keyDown", key="ArrowLeft")
 
+    def pin_at(self, shares):
+        left, top, width, height = self.run("""
+            document.querySelector('canvas').scrollIntoView();
+            (it => [it.x, it.y, it.width, it.height])
+                (document.querySelector('canvas').getBoundingClientRect())""")
+        for kind in ["mousePressed", "mouseReleased"]:
+            self.call("Input.dispatchMouseEvent", type=kind, button="left", clickCount=1,
+                      x=left + shares[0] * width, y=top + shares[1] * height)
+
 
 @contextlib.contextmanager
 def open_tab(seconds):

@@ -1,6 +1,6 @@
 #!/usr/bin/env python3
-"""Checks that the browser's Back button gives none of a day's handfuls back, and brings back no
-question about a ribbon that has since changed.
+"""Checks that the browser's Back and Forward lose no throw and give no handful back, and bring back
+no question about a ribbon that has since changed.
 
 A browser may wake an earlier page just as it was left. Stet's page tests always load it afresh, so
 this drives Chromium itself, on the built site.
@@ -9,6 +9,7 @@ from chromium import BUTTON, open_tab
 
 SCATTER = BUTTON.format("Scatter all over")
 QUESTION = "document.querySelector('dialog h2')?.innerText ?? ''"
+D2 = (465 / 820, 222 / 720)  # The patch's middle, as shares of the picture's width and height.
 HANDFULS = "document.querySelector('#handfuls').innerText"
 
 
@@ -59,6 +60,59 @@ def check_question(tab):
     tab.expect(QUESTION, "")
 
 
-with open_tab(seconds=180) as tab:
-    check_day(tab)
-    check_question(tab)
+def expect_round(tab, needles, handfuls, length):
+    tab.expect(HANDFULS, f"{handfuls} handfuls left")
+    tab.expect("document.querySelector('#length .figure').innerText.split(' ±')[0]", length)
+    tab.click("Ledger")
+    tab.expect("""[...document.querySelectorAll('.ledger td.counts')]
+        .flatMap(it => it.innerText.match(/[0-9]+/g) ?? []).length""", needles)
+    tab.click("Close")
+
+
+def go_back_to_round(tab):
+    tab.visit("/?kind=skein&thread=2")
+    for _ in range(2):
+        tab.click("Scatter all over")
+    tab.run("window.isFirstPage = true")
+    tab.visit("/")
+    for _ in range(6):
+        tab.click("Scatter all over")
+    tab.run("history.back()")
+    tab.expect("window.isFirstPage", True)
+    expect_round(tab, 96, 4, "17.8 m")
+
+
+def check_round_and_reload(tab):
+    go_back_to_round(tab)
+    tab.click("One way")
+    tab.run("location.reload()")
+    tab.expect("window.isFirstPage", None)
+    expect_round(tab, 96, 4, "17.8 m")
+
+
+def check_round_and_forward(tab):
+    go_back_to_round(tab)
+    tab.click("Scatter all over")
+    tab.run("history.forward()")
+    tab.expect("location.search", "")
+    expect_round(tab, 108, 3, "16.6 m")
+
+    tab.click("Make your guess")
+    tab.pull_ribbon(15.9)
+    tab.slide("Angle of the grain", 144)
+    tab.pin_at(D2)
+    tab.run("history.back()")
+    tab.expect("window.isFirstPage", True)
+    tab.expect("[...document.querySelectorAll('.guesses dd')].map(it => it.innerText.trim())",
+               ["15.9 m", "144°", "Pinned in D2"])
+    tab.click("Cut the ribbon")
+    tab.click("Skip to the result")
+    tab.expect("document.querySelector('#score').innerText", "90 of 100")
+    tab.click("Threads")
+    tab.expect("document.querySelector('.best').innerText", "Best 90")
+
+
+for checks in [[check_day, check_question], [check_round_and_reload], [check_round_and_forward]]:
+    with open_tab(seconds=180) as tab:
+        for check in checks:
+            check(tab)
