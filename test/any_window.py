@@ -103,12 +103,6 @@ def check_controls(tab):
     tab.click("Leave")
 
 
-def settle(tab):
-    """Waits for any scroll that the page has asked for."""
-    tab.call("Runtime.evaluate", awaitPromise=True, expression="""
-        new Promise(done => requestAnimationFrame(() => requestAnimationFrame(done)))""")
-
-
 def check_dialogs(tab):
     tab.visit("/?kind=skein&thread=2")
     tab.click("Scatter all over")
@@ -118,7 +112,7 @@ def check_dialogs(tab):
         for opener, closer in DIALOGS + [("Cut the ribbon", "Measure again")]:
             tab.click(opener)
             tab.expect("!!document.querySelector('dialog[open] h2')", True)
-            settle(tab)
+            tab.settle()
             note(tab, tab.run(HIDDEN_HEADING))
             tab.run("document.querySelector('dialog').scrollTop = 9999")
             tab.click(closer)
@@ -136,12 +130,12 @@ def check_endings(tab):
         tab.run(f"{BUTTON.format('Cut the ribbon')}.scrollIntoView({{block: '{edge}'}})")
         tab.run(f"{BUTTON.format('Cut the ribbon')}.focus()")
         tab.click("Cut the ribbon")
-        settle(tab)
+        tab.settle()
         if tab.run("!!document.querySelector('dialog')"):
             tab.click("Cut anyway")
         for showing in ["The thread unwinds", "Looking back"]:
             tab.expect(f"document.body.innerText.includes('{showing}')", True)
-            settle(tab)
+            tab.settle()
             note(tab, tab.run(HIDDEN_PICTURE))
             tab.run(f"{BUTTON.format('Skip to the result')}?.click()")
 

@@ -54,10 +54,18 @@ class Tab:
                 sys.exit(f"{code} is {found!r}, and should be {wanted!r}.")
             time.sleep(0.1)
 
-    def visit(self, address):
-        self.run("window.isLeft = true")
-        self.call("Page.navigate", url=self.site + address)
+    def settle(self):
+        """Waits until the page has been drawn, and has scrolled if it was going to."""
+        self.call("Runtime.evaluate", awaitPromise=True, expression="""
+            new Promise(done => requestAnimationFrame(() => requestAnimationFrame(done)))""")
+
+    def leave_by(self, code):
+        """Runs code that leaves this page, and waits until the next has loaded or woken."""
+        self.run(f"window.isLeft = true; onpageshow = () => window.isLeft = false; {code}")
         self.expect("!window.isLeft && !!document.querySelector('.sheet')", True)
+
+    def visit(self, address):
+        self.leave_by(f"location.href = '{self.site}{address}'")
 
     def click(self, label):
         self.expect(f"{BUTTON.format(label)}.disabled", False)
