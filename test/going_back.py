@@ -112,7 +112,33 @@ def check_round_and_forward(tab):
     tab.expect("document.querySelector('.best').innerText", "Best 90")
 
 
-for checks in [[check_day, check_question], [check_round_and_reload], [check_round_and_forward]]:
+def check_day_with_no_link(tab):
+    tab.visit("/?day=2")
+    scatter(tab, leaving=29)
+    tab.visit("/")
+    tab.visit("/?day=3")
+    for code in ["history.back()", "location.reload()"]:
+        tab.leave_by(code)
+        expect_left(tab, 29)
+
+
+def check_round_that_a_day_replaced(tab):
+    tab.visit("/?day=2")
+    scatter(tab, leaving=29)
+    tab.visit("/?kind=combed&thread=9")
+    tab.click("Scatter all over")
+    tab.visit("/")
+    tab.expect(HANDFULS, "11 handfuls left")
+    tab.visit("/?day=2")
+    scatter(tab, leaving=28)
+    for code in ["history.back()", "location.reload()"]:
+        tab.leave_by(code)
+        expect_left(tab, 28)
+
+
+# Each list has a browser of its own.
+for checks in [[check_day, check_question], [check_round_and_reload], [check_round_and_forward],
+               [check_day_with_no_link], [check_round_that_a_day_replaced]]:
     with open_tab(seconds=180) as tab:
         for check in checks:
             check(tab)

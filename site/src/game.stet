@@ -127,10 +127,17 @@ pub fn move_on() {
   if @stage == :uncovered and @day is not none { lay(@progress) }
 }
 
-// Back can show a page just as it was left, though its day has since been played by another link.
+// Back can wake a page just as it was left, though its tab has since been played in by another
+// link. It then shows what a reload would, or else its next move would be saved over that play.
 pub fn catch_up() {
-  kept = unfinished.day_progress(@day?.number else return)
-  if kept != @progress { lay(kept) }
+  if @day is some(today) and link.linked_day() is none { link.show_day(today.number) }
+  has_round_at_stake = @is_under_way or unfinished.progress(@round.puzzle) is not none
+  if @day is none and not has_round_at_stake { return }
+
+  kept = progress_at_opening()
+  if kept == @progress { return }
+  (@is_one_way, @needle_angle) = (kept.is_one_way, kept.needle_angle)
+  lay(kept)
 }
 
 // The needles go on falling the way that was last chosen.

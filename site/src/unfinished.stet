@@ -27,7 +27,8 @@ pub data Progress {
 
 pub Progress is Json
 
-live saved = storage.slot<Progress?>("unfinished-round", none, area: :tab)
+live saved =
+  storage.slot<Progress?>("unfinished-round", none, area: :tab, on.outside_change: catch_up())
 
 // What was kept, unless the page's address names another puzzle.
 pub fn progress(linked: Puzzle?) -> Progress? {
@@ -40,7 +41,14 @@ pub fn progress(linked: Puzzle?) -> Progress? {
 data Days is Json { all: List<Progress> = [], latest: Number? = none }
 
 live saved_days =
-  storage.slot("unfinished-days", Days {}, area: :tab, on.outside_change: game.catch_up())
+  storage.slot("unfinished-days", Days {}, area: :tab, on.outside_change: catch_up())
+
+// Each slot hears of its change by itself, and the game has to go by both.
+fn catch_up() {
+  @saved.read_again()
+  @saved_days.read_again()
+  game.catch_up()
+}
 
 // A day as it was kept, or else at its start.
 pub fn day_progress(number: Number) -> Progress {
