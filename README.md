@@ -21,21 +21,12 @@ you cut the ribbon, play another thread there or close it.
 of 600. Its rules are under "A day's work" below.
 
     stet run --watch      # serves it at http://127.0.0.1:8080, and needs Node 22.15 or later
-    stet test --scripts   # the page's tests need Chromium, and one script needs Python 3
+    stet test --scripts   # the page's tests need Chromium, and three scripts need Python 3
     stet prove
     slow/every_thread.sh  # lays every thread, in about 3 minutes
     stet release          # writes the site to site/dist
 
 It's written in Stet, whose pages are experimental. It has only been tried in Chromium.
-
-## A question for the owner
-
-**Is it all right that a far-off ribbon is judged by what the needles say, and not by the thread's
-true length?** The ticket asks for the true length, but the thread is hidden until the cut, and
-being asked is free. Each "too short" at 6 m would say that the thread is over 12 m, and each "too
-long" would bound it from above, with no needle thrown and no cut made. So the older rule was kept.
-The cost is that a slip isn't caught when there are no needles, a long one isn't while any patch is
-unknown, and needles that have been fooled can question a good ribbon or pass a bad one.
 
 ## The rules that it keeps
 
@@ -164,6 +155,12 @@ judged afresh, and a reload drops the question. "Cut anyway" is an ordinary cut.
   question's words and focus, that being asked changes nothing, and that the cut is then scored and
   recorded as usual. test/going_back.py checks that the question goes if Back wakes its page and the
   guess has since changed.
+
+**The question's limits.** It goes by the needles, because the thread is hidden until the cut, and a
+free question about its true length would give that away.
+
+- A slip isn't caught when there are no needles, and a long one isn't while any patch is unknown.
+- Needles that have been fooled can question a good ribbon, or pass a bad one.
 
 **The result is true to the thread.**
 

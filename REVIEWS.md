@@ -1,5 +1,8 @@
 # Reviews
 
+Bugs 1 to 6 have been fixed, and bug 7 is open. The owner has decided that a far-off ribbon is judged
+by the needles, and that a day's limits stay.
+
 ## 2027-01-09, of 4169cc4
 
 I played the built site in Chromium, by mouse, keys and emulated touch, in windows from 360 to 1920

@@ -19,7 +19,7 @@ body {
 }
 
 .page {
-  /* The picture is as large as it can be without scrolling. */
+  /* The picture's column is as large as it can be without scrolling, but not too narrow. */
   --picture-width: max(34rem, (100dvh - 4.5rem) * 820 / 720);
   max-width: calc(var(--picture-width) + 27.5rem);
   margin-inline: auto;
