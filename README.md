@@ -123,9 +123,9 @@ cut, every figure that's shown about it comes from the needles alone.
 
 - A reload brings back the same thread, needles and guess.
 - While the tab keeps a round, Back and Forward to it show it as it was last left, with its needles,
-  their aim and the guess. If it has since been cut, or another thread has been played in the tab,
-  they show what a reload would. test/wandering.py takes 300 random steps among links, Back, Forward
-  and reloads, in Chromium itself.
+  their aim and the guess. If it has since been cut by another link, or another thread has been
+  played in the tab, they show what a reload would. test/wandering.py takes 300 random steps among
+  links, Back, Forward and reloads, in Chromium itself.
 - If a click or tap opens or closes a dialog, moves the game on a stage, or leaves another control
   where it landed, a second within half a second in the same place is ignored, whatever lies beneath
   it. It may still scroll the page. Quick clicks on a patch, or on "Scatter all over", each throw a
