@@ -1,4 +1,5 @@
 import test_tabs { BrowserTab, css }
+import ./drawing/layout { Place }
 import ./playing { canvas, open_game, text_of }
 import ./rules/helpers { block }
 import ./rules/puzzle { Puzzle }
@@ -102,4 +103,20 @@ test "a whole day can be played keys alone" {
   reach(tab, "Another day", "shift+tab")
   tab.press("enter")
   expect text_of(tab, "#place") == "Thread 1 of 6"
+}
+
+test "a click on the tape pulls the ribbon but throws nothing, and Space aims before it scatters" {
+  tab = open_game(number: 2)
+  on_tape = Place { x: 62.0 + 29.0 * 14.0, y: 615.0 }
+  playing.drag(tab, on_tape, on_tape)
+  expect text_of(tab, ".step h2, #handfuls") == "Scatter needles | 12 handfuls left"
+
+  tab.hover(css("h1"))
+  tab.press_in(canvas, "space")
+  expect text_of(tab, "#news, #handfuls") == "Aiming at A1. | 12 handfuls left"
+  tab.press("space")
+  expect text_of(tab, "#news, #handfuls")
+    == "The last handful counted 1, 1, 1, 0, 0, 3, 0, 0, 0, 6, 1, 0. Aiming at A1. | 11 handfuls left"
+  tab.click("Make your guess")
+  expect text_of(tab, "#ribbon") == "14.0 m"
 }

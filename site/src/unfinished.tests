@@ -1,6 +1,8 @@
 import random
 import test_tabs { BrowserTab, css, open_tab, wait }
-import ./playing { guess, open_game, scatter_all_over, text_of, throw }
+import ./playing {
+  best_scores, draft, guess, open_game, scatter_all_over, set_guess, text_of, throw,
+}
 import ./rules/angle { Angle }
 import ./rules/cloth { Block }
 
@@ -105,4 +107,41 @@ test "each tab keeps its own round, even if it looks at another link meanwhile" 
   second.reload()
   expect [first, second].map(it => text_of(it, "#handfuls"))
     == ["11 handfuls left", "9 handfuls left"]
+}
+
+test "the needles' aim outlasts a reload and a change of thread, and the guess doesn't" {
+  set_time_limit(2m)
+  tab = open_game(number: 2)
+  tab.click("One way")
+  tab.type("Angle of the needles", "60")
+  scatter_all_over(tab, 1)
+  tab.click("At random")
+  tab.reload()
+  expect text_of(tab, "[aria-pressed=true], .falls output") == "At random"
+  tab.click("One way")
+  expect text_of(tab, "[aria-pressed=true], .falls output") == "One way | 60°"
+
+  set_guess(tab, 159, 144, "D2")
+  tab.click("Threads")
+  tab.click(css(".threads strong", text: "Combed"))
+  expect text_of(tab, ".label h2, #handfuls, [aria-pressed=true], .falls output")
+    == "Combed | 12 handfuls left | One way | 60°"
+  tab.click("Make your guess")
+  expect draft(tab) == "0.0 m, 90°, Click the cloth to pin it."
+}
+
+// Here Back loads the page afresh. In test/going_back.py, it wakes the old one.
+test "Back to a round that was cut by another link shows its thread with no needles, as seen" {
+  set_time_limit(2m)
+  tab = open_game(number: 2)
+  scatter_all_over(tab, 2)
+  tab.visit("/")
+  guess(tab, 159, 144, "D2")
+  tab.click("Skip to the result")
+  expect text_of(tab, "#score") == "90 of 100"
+  tab.back()
+  expect text_of(tab, ".label header > *, #handfuls, #length .figure")
+    == "Loose skein | No. 2 | 12 handfuls left | Unknown"
+  expect text_of(tab, ".seen").starts_with("You've seen this thread before")
+  expect best_scores(tab)[0] == "Best 90"
 }

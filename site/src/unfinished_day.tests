@@ -154,3 +154,26 @@ test "a day goes on spending its handfuls in a browser that can't save" {
   scatter_all_over(tab, 1)
   expect text_of(tab, "#points, #handfuls") == "14 points so far | 27 handfuls left in the day."
 }
+
+// The page saved these in January 2027. They stand for what players have, so don't update them.
+const old_round = `{"puzzle":{"kind":"corner","number":7},"throws":[{"block":{"start":{"column":0,"row":0},"end":{"column":5,"row":3}},"fall":{"one_way":45}}],"draft":{"ribbon":0,"grain":90},"wants_to_guess":false,"is_one_way":true,"needle_angle":45}`
+const old_days = `{"all":[{"puzzle":{"kind":"combed","number":2},"throws":[{"block":{"start":{"column":0,"row":0},"end":{"column":5,"row":3}},"fall":"any_way"},{"block":{"start":{"column":0,"row":0},"end":{"column":5,"row":3}},"fall":"any_way"}],"draft":{"ribbon":0,"grain":90},"wants_to_guess":false,"is_one_way":false,"needle_angle":0,"day":{"number":2,"cuts":[{"handfuls":5,"points":90,"was_first":true}],"is_spoiled":false}}],"latest":2}`
+const old_scores = `{"by_kind":{"skein":90},"seen":[{"kind":"skein","number":2}]}`
+
+test "a round, a day and a best score that an earlier page saved all open as they were left" {
+  set_time_limit(2m)
+  tab = open_blank_tab()
+  tab.store(:tab, "unfinished-round", old_round)
+  tab.store(:tab, "unfinished-days", old_days)
+  tab.store(:local, "best-scores", old_scores)
+  shown = ".label header > *, [aria-pressed=true], .falls output, #length .figure"
+  tab.visit("/")
+  expect text_of(tab, shown) == "Crowded corner | No. 7 | One way | 45° | 7.2 m ± 1.9 m"
+  expect text_of(tab, "#handfuls") == "9 handfuls left"
+
+  tab.visit("/?day=2")
+  expect text_of(tab, shown) == "Combed | No. 2 | At random | 9.4 m ± 2.4 m"
+  expect text_of(tab, "#place, #points, #handfuls, .seen")
+    == "Thread 2 of 6 | 90 points so far | 23 handfuls left in the day."
+  expect best_scores(tab)[0] == "Best 90"
+}

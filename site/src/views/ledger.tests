@@ -178,3 +178,25 @@ test "the longest list can be read in a window of any width, and by a screen rea
 
   expect cut_short == []
 }
+
+// The cells of one column, from the top. The patches' names are in column 1.
+fn column(tab: BrowserTab, place: Int) -> List<Text> {
+  tab.texts(css("tbody td:nth-child({place})"))
+}
+
+test "sorting by the estimate keeps each row together, and the total as it was" {
+  set_time_limit(2m)
+  tab = open_game(number: 2)
+  scatter_all_over(tab, 5)
+  tab.click("Ledger")
+  always(
+    () => text_of(tab, "#total") == "The known patches add up to 17.45 m.",
+    () => {
+      tab.click("Estimate")
+      expect column(tab, 1)[22..] == ["E3", "C2"] and column(tab, 5)[22..] == ["1.61 m", "3.05 m"]
+      tab.click("Estimate")
+      expect column(tab, 1)[..3] == ["C2", "E3", "C1"]
+      expect column(tab, 6)[..3] == ["28, 5, 2", "8, 3, 3", "11, 3, 0"]
+    },
+  )
+}

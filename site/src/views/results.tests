@@ -1,6 +1,6 @@
 import test_tabs { BrowserTab, TestColor, css, wait }
 import ../drawing/layout { Place }
-import ../playing { color, guess, open_game, text_of, throw }
+import ../playing { color, guess, open_game, scatter_all_over, set_guess, text_of, throw }
 import ../rules/helpers { block }
 import ../rules/puzzle { Puzzle }
 import ../rules/round { Round }
@@ -137,4 +137,39 @@ test "with reduced motion, the result comes at once" {
   tab.set_reduced_motion(true)
   guess(tab, 140, 170, "C3")
   expect text_of(tab, "#score") == "47 of 100"
+}
+
+// README.md gives this round as its example.
+test "five scatters and a good guess at Loose skein No. 2 score 90" {
+  set_time_limit(2m)
+  tab = open_game(number: 2)
+  scatter_all_over(tab, 5)
+  expect tab.texts(css(".figure")) == ["17.5 m ± 2.7 m", "About 136°", "Perhaps in C2"]
+  guess(tab, 159, 144, "D2")
+  tab.click("Skip to the result")
+  expect text_of(tab, ".results h2, #score") == "Master of the needle | 90 of 100"
+  expect tab.texts(css(".results .note")) == [
+    "Your ribbon of 15.9 m was spot on.",
+    "Your chalk at 144° was spot on.",
+    "Your pin was 6 cm off.",
+  ]
+  expect text_of(tab, ".lessons li")
+    == "Weighted by area, your 60 needles said 17.5 m. A plain average of them would have said 21.4 m."
+}
+
+test "needles along the grain question a good ribbon, and looking back says why" {
+  set_time_limit(2m)
+  tab = open_game(kind: :combed, number: 2)
+  tab.click("One way")
+  tab.type("Angle of the needles", "30")
+  scatter_all_over(tab, 4)
+  expect text_of(tab, "#length .figure") == "3.6 m ± 1.1 m"
+  set_guess(tab, 149, 25, "A1")
+  tab.click("Cut the ribbon")
+  expect text_of(tab, "dialog h2") == "That ribbon looks too long. Cut it anyway?"
+  tab.click("Cut anyway")
+  tab.click("Skip to the result")
+  expect text_of(tab, ".results h2, #score") == "A tailor's eye | 82 of 100"
+  expect tab.texts(css(".lessons li")).last()
+    == "In 24 patches your needles mostly pointed one way. Along the grain they count too few, and across it too many."
 }
