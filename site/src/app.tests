@@ -1,6 +1,6 @@
 import test_tabs { css, open_tab, wait }
-import ./playing { canvas, guess, open_game, open_phone, scatter_all_over, text_of, throw }
-import ./playing_days { choose, hurry_through, open_day }
+import ./playing { canvas, choose, guess, open_game, open_phone, scatter_all_over, text_of, throw }
+import ./playing_days { hurry_through, open_day }
 
 with test_tabs
 

@@ -1,42 +1,34 @@
 import json
 import random
 import test_tabs { BrowserTab, css, open_blank_tab, wait }
-import ./playing { best_scores, guess, open_game, scatter_all_over, text_of }
+import ./playing {
+  best_scores, choose, cut_poorly, cut_well, guess, open_game, scatter_all_over, see_result,
+  text_of, warns_of_seen_thread,
+}
 import ./rules/puzzle { Kind, Puzzle }
 
 with test_tabs
 
-fn shows_line(tab: BrowserTab) -> Bool {
-  tab.is_visible("You've seen this thread before, so this round doesn't count toward your best.")
-}
-
-// Returns the score.
-fn cut(tab: BrowserTab, ribbon: Int, grain: Int, knot: Str) -> Int {
-  guess(tab, ribbon, grain, knot)
-  tab.click("Skip to the result")
-  text_of(tab, "#score").cut(' ').0.to_int() else panic("there's no score")
-}
-
-// These are a poor and a good guess at Loose skein No. 2.
-fn cut_poorly(tab: BrowserTab) -> Int { cut(tab, 128, 90, "A1") }
-fn cut_well(tab: BrowserTab) -> Int { cut(tab, 159, 144, "D2") }
-
 test "a second cut of a thread is scored but doesn't count, and other threads still do" {
   set_time_limit(2m)
   tab = open_game(number: 2)
-  expect not shows_line(tab)
-  expect cut_poorly(tab) == 14 and not shows_line(tab)
+  expect not warns_of_seen_thread(tab)
+  cut_poorly(tab)
+  expect see_result(tab) == 14 and not warns_of_seen_thread(tab)
   tab.reload()
-  warned_at_once = shows_line(tab)
-  expect cut_well(tab) == 90
+  warned_at_once = warns_of_seen_thread(tab)
+  cut_well(tab)
+  expect see_result(tab) == 90
   expect best_scores(tab)[0] == "Best 14"
-  expect warned_at_once and shows_line(tab)
+  expect warned_at_once and warns_of_seen_thread(tab)
 
   tab.visit("/?kind=combed&thread=2")
-  expect cut(tab, 149, 25, "F4") == 75 and not shows_line(tab)
+  guess(tab, 149, 25, "F4")
+  expect see_result(tab) == 75 and not warns_of_seen_thread(tab)
   expect best_scores(tab)[..2] == ["Best 14", "Best 75"]
   tab.visit("/?kind=skein&thread=3")
-  expect cut(tab, 106, 162, "A1") == 75 and not shows_line(tab)
+  guess(tab, 106, 162, "A1")
+  expect see_result(tab) == 75 and not warns_of_seen_thread(tab)
   expect best_scores(tab)[..2] == ["Best 75", "Best 75"]
 }
 
@@ -44,20 +36,22 @@ test "of two tabs on one thread, the first to cut is the one that counts" {
   set_time_limit(2m)
   (first, second) = (open_game(number: 2), open_game(number: 2))
   for tab in [first, second] { scatter_all_over(tab, 1) }
-  expect cut_poorly(first) == 14
-  expect cut_well(second) == 90
+  cut_poorly(first)
+  expect see_result(first) == 14
+  cut_well(second)
+  expect see_result(second) == 90
   for tab in [first, second] { expect best_scores(tab)[0] == "Best 14" }
-  expect shows_line(second) and not shows_line(first)
+  expect warns_of_seen_thread(second) and not warns_of_seen_thread(first)
 }
 
 test "a round that's left without a cut doesn't make its thread seen" {
   tab = open_game(number: 2)
   scatter_all_over(tab, 1)
-  tab.click("Threads")
-  tab.click(css(".threads strong", text: "Combed"))
+  choose(tab, "Combed")
   tab.visit("/?kind=skein&thread=2")
-  expect not shows_line(tab)
-  expect cut_well(tab) == 90 and not shows_line(tab)
+  expect not warns_of_seen_thread(tab)
+  cut_well(tab)
+  expect see_result(tab) == 90 and not warns_of_seen_thread(tab)
   expect best_scores(tab)[0] == "Best 90"
 }
 
@@ -66,10 +60,10 @@ test "the line shows at every stage of a repeat, and at no moment of a first cut
   tab = open_game(number: 2)
   for is_repeat in [false, true] {
     always(
-      () => shows_line(tab) == is_repeat,
+      () => warns_of_seen_thread(tab) == is_repeat,
       () => {
         scatter_all_over(tab, 1)
-        guess(tab, 128, 90, "A1")
+        cut_poorly(tab)
         wait(500ms)
         tab.click("Skip to the result")
       },
@@ -77,26 +71,29 @@ test "the line shows at every stage of a repeat, and at no moment of a first cut
     tab.reload()
   }
 
-  _ = cut_well(tab)
+  cut_well(tab)
+  _ = see_result(tab)
   tab.click("Another like this")
-  expect not shows_line(tab)
+  expect not warns_of_seen_thread(tab)
 }
 
 test "a thread is seen however it was reached" {
   tab = open_game()
-  tab.click("Threads")
-  tab.click(css(".threads strong", text: "Combed"))
+  choose(tab, "Combed")
   number = text_of(tab, ".label span").replace("No. ", "")
-  _ = cut_poorly(tab)
+  cut_poorly(tab)
+  _ = see_result(tab)
   tab.visit("/?thread=0{number}&kind=combed")
-  expect shows_line(tab)
+  expect warns_of_seen_thread(tab)
 }
 
 test "a cut doesn't count in a tab that never heard of the first one" {
   (first, asleep) = (open_game(number: 2, browser: "other"), open_game(number: 2))
-  _ = cut_poorly(first)
+  cut_poorly(first)
+  _ = see_result(first)
   asleep.store(:local, "best-scores", first.stored(:local, "best-scores"), is_heard: false)
-  expect cut_well(asleep) == 90 and shows_line(asleep)
+  cut_well(asleep)
+  expect see_result(asleep) == 90 and warns_of_seen_thread(asleep)
   expect best_scores(asleep)[0] == "Best 14"
 }
 
@@ -104,9 +101,10 @@ test "best scores that were saved before threads were remembered stay" {
   tab = open_blank_tab()
   tab.store(:local, "best-scores", `{"by_kind":{"skein":47,"corner":80}}`)
   tab.visit("/?kind=skein&thread=2")
-  expect cut_poorly(tab) == 14 and not shows_line(tab)
+  cut_poorly(tab)
+  expect see_result(tab) == 14 and not warns_of_seen_thread(tab)
   tab.reload()
-  expect shows_line(tab) and best_scores(tab)[..3] == ["Best 47", "Not tried", "Best 80"]
+  expect warns_of_seen_thread(tab) and best_scores(tab)[..3] == ["Best 47", "Not tried", "Best 80"]
 }
 
 test "the earliest of 1,000 saved threads is still seen" {
@@ -115,8 +113,9 @@ test "the earliest of 1,000 saved threads is still seen" {
   tab = open_blank_tab()
   tab.store(:local, "best-scores", json.encode(full))
   tab.visit("/?kind=skein&thread=2")
-  expect shows_line(tab)
-  expect cut_well(tab) == 90 and best_scores(tab)[0] == "Best 14"
+  expect warns_of_seen_thread(tab)
+  cut_well(tab)
+  expect see_result(tab) == 90 and best_scores(tab)[0] == "Best 14"
 }
 
 // These share a kind or a number, and the first and the last are tangled by the same recipe.
@@ -156,7 +155,8 @@ test "however rounds overlap, the best scores are those of each browser's first 
       seat.was_first = first_cut(cuts, seat.browser, seat.thread) is none
 
       // Later ribbons are nearer the truth, so a cut that shouldn't count is likely to show.
-      points = cut(seat.tab, 80 + 10 * cuts.size, 144, "D2")
+      guess(seat.tab, 80 + 10 * cuts.size, 144, "D2")
+      points = see_result(seat.tab)
       cuts.push(Cut { browser: seat.browser, thread: seat.thread, points })
       bests = Kind.all.map(kind => plain_best(cuts, seat.browser, kind))
       expect best_scores(seat.tab) == bests + ["Not tried"]
@@ -167,7 +167,7 @@ test "however rounds overlap, the best scores are those of each browser's first 
 
     for other in seats {
       would_count = other.was_first else (first_cut(cuts, other.browser, other.thread) is none)
-      expect shows_line(other.tab) != would_count
+      expect warns_of_seen_thread(other.tab) != would_count
     }
   }
 }

@@ -1,18 +1,13 @@
 import json
 import test_tabs { BrowserTab, wait }
-import ./playing { best_scores, open_game }
+import ./playing { best_scores, cut_poorly, open_game, see_result, warns_of_seen_thread }
 import ./playing_days {
-  card, choose, cut_poorly, good_card, hurry_through, move_on, open_day, play_thread_well,
-  play_well, see_result, shows_days_line,
+  card, good_card, hurry_through, move_on, open_day, play_thread_well, play_well, warns_of_seen_day,
 }
 import ./rules/puzzle { Kind, Puzzle }
 import ./rules/scores { Scores }
 
 with test_tabs
-
-fn shows_threads_line(tab: BrowserTab) -> Bool {
-  tab.is_visible("You've seen this thread before, so this round doesn't count toward your best.")
-}
 
 test "a day with a thread that was seen says so throughout, and only its other threads count" {
   set_time_limit(3m)
@@ -21,13 +16,13 @@ test "a day with a thread that was seen says so throughout, and only its other t
   expect see_result(tab) == 0
   tab.visit("/?day=2")
   for place, kind in Kind.all {
-    expect shows_days_line(tab) and shows_threads_line(tab) == (kind == :decoys)
+    expect warns_of_seen_day(tab) and warns_of_seen_thread(tab) == (kind == :decoys)
     play_thread_well(tab, place)
-    expect shows_days_line(tab) and shows_threads_line(tab) == (kind == :decoys)
+    expect warns_of_seen_day(tab) and warns_of_seen_thread(tab) == (kind == :decoys)
     move_on(tab)
   }
 
-  expect card(tab) == good_card and shows_days_line(tab) and not shows_threads_line(tab)
+  expect card(tab) == good_card and warns_of_seen_day(tab) and not warns_of_seen_thread(tab)
   expect best_scores(tab) == [90, 82, 95, 0, 92, 100].map(it => "Best {it}") + ["Not tried"]
 }
 
@@ -39,10 +34,10 @@ test "another tab's cut spoils a day only if the day has still to cut that threa
   play_well(tab, to: 4)
   play_thread_well(tab, 4)
   cut_poorly(open_game(kind: kind, number: 2))
-  expect shows_days_line(tab) == is_spoiled
+  expect warns_of_seen_day(tab) == is_spoiled
   move_on(tab)
   play_well(tab, from: 5)
-  expect card(tab) == good_card and shows_days_line(tab) == is_spoiled
+  expect card(tab) == good_card and warns_of_seen_day(tab) == is_spoiled
   expect best_scores(tab)[5..].join(", ") == bests
 }
 
@@ -62,14 +57,14 @@ test "of two tabs that race through one day, neither counts once each has been s
   set_time_limit(3m)
   (first, second) = (open_day(), open_day())
   hurry_through(first, 1)
-  expect shows_days_line(second) and not shows_days_line(first)
+  expect warns_of_seen_day(second) and not warns_of_seen_day(first)
   hurry_through(second, 2)
-  expect shows_days_line(first)
+  expect warns_of_seen_day(first)
   hurry_through(first, 5)
   hurry_through(second, 4)
   for tab in [first, second] {
     expect card(tab)[0] == "170 of 600"
-      and shows_days_line(tab)
+      and warns_of_seen_day(tab)
       and best_scores(tab)[6] == "Not tried"
   }
 }
@@ -81,7 +76,7 @@ test "a day doesn't count in a tab that never heard of the first cut of its last
   hurry_through(asleep, 5)
   asleep.store(:local, "best-scores", other.stored(:local, "best-scores"), is_heard: false)
   hurry_through(asleep, 1)
-  expect shows_days_line(asleep) and best_scores(asleep)[6] == "Not tried"
+  expect warns_of_seen_day(asleep) and best_scores(asleep)[6] == "Not tried"
 }
 
 test "a seen thread spoils a day, even if the day's own cuts push it off the list of 1,000" {
@@ -91,9 +86,9 @@ test "a seen thread spoils a day, even if the day's own cuts push it off the lis
   for number in 3..=1001 { _ = full.record(Puzzle { kind: :skein, number }, 14) }
   tab = open_day()
   tab.store(:local, "best-scores", json.encode(full))
-  expect shows_days_line(tab)
+  expect warns_of_seen_day(tab)
   hurry_through(tab, 1)
   tab.reload()
   hurry_through(tab, 5)
-  expect best_scores(tab)[6] == "Not tried" and shows_days_line(tab)
+  expect best_scores(tab)[6] == "Not tried" and warns_of_seen_day(tab)
 }

@@ -1,10 +1,10 @@
 import test_tabs { BoundingBox, BrowserTab, css, wait }
 import ./drawing/layout { Place }
 import ./playing {
-  canvas, draft, guess, middle_of, open_game, open_phone, point, scatter_all_over, set_guess,
-  text_of, throw,
+  canvas, choose, cut_poorly, draft, guess, list_entry, middle_of, open_game, open_phone, point,
+  scatter_all_over, see_result, set_guess, text_of, throw,
 }
-import ./playing_days { at_start, choose, cut_poorly, open_day, see_result, standing }
+import ./playing_days { at_start, open_day, standing }
 import ./rules/puzzle { Kind }
 
 with test_tabs
@@ -12,7 +12,7 @@ with test_tabs
 test "a double click on a thread in the list starts it with all of its handfuls" {
   tab = open_game()
   tab.click("Threads")
-  tab.double_click(css(".threads strong", text: "A thimbleful"))
+  tab.double_click(list_entry("A thimbleful"))
   expect text_of(tab, "#handfuls") == "3 handfuls left"
 }
 
@@ -46,9 +46,7 @@ const changes_after_cut: List<List<Text>> = [
   ["Skip to the result", "Threads", "Close"],
 ]
 
-fn choices() -> List<List<Text>> {
-  Kind.all.map(kind => ["Threads", css(".threads strong", text: kind.title)])
-}
+fn choices() -> List<List<Text>> { Kind.all.map(kind => ["Threads", list_entry(kind.title)]) }
 
 // Where the game stands after these clicks, if the last is a single or a double one.
 fn standing_after(tab: BrowserTab, clicks: [Text], is_cut: Bool, is_double: Bool) -> Text {
@@ -109,7 +107,7 @@ test "in a day, a double click skips no question, thread or card, and spends no 
   // The question's buttons come up over the list's.
   for choice in Kind.all.map(kind => kind.title) {
     tab.click("Threads")
-    tab.double_click(css(".threads strong", text: choice))
+    tab.double_click(list_entry(choice))
     wait(600ms)
     tab.double_click("Keep playing")
     wait(600ms)

@@ -1,9 +1,6 @@
 import test_tabs { BrowserTab, css }
-import ./playing { best_scores, scatter_all_over, text_of }
-import ./playing_days {
-  at_start, choose, cut_poorly, hurry_through, needle_count, open_day, play_well, shows_days_line,
-  standing,
-}
+import ./playing { best_scores, choose, cut_poorly, needle_count, scatter_all_over, text_of }
+import ./playing_days { at_start, hurry_through, open_day, play_well, standing, warns_of_seen_day }
 
 with test_tabs
 
@@ -28,7 +25,7 @@ test "Keep playing changes nothing, and Leave ends the day but not its cuts" {
   expect text_of(tab, "#place, #handfuls") == "12 handfuls left"
   expect best_scores(tab) == ["Best 90"] + List<Text>.filled(6, "Not tried")
   tab.visit("/?day=2")
-  expect standing(tab) == at_start and shows_days_line(tab)
+  expect standing(tab) == at_start and warns_of_seen_day(tab)
 }
 
 type Moment =

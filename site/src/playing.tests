@@ -48,6 +48,14 @@ pub fn drag(tab: BrowserTab, from: Place, to: Place) {
 
 pub fn throw(tab: BrowserTab, from: Str, to: Str) { drag(tab, middle_of(from), middle_of(to)) }
 
+// A thread's entry in the list, or a day's.
+pub fn list_entry(title: Str) -> Text { css(".threads strong", text: title) }
+
+pub fn choose(tab: BrowserTab, title: Str) {
+  tab.click("Threads")
+  tab.click(list_entry(title))
+}
+
 pub fn scatter_all_over(tab: BrowserTab, times: Int) {
   for _ in 0..times { tab.click("Scatter all over") }
 }
@@ -70,10 +78,51 @@ pub fn guess(tab: BrowserTab, ribbon: Int, grain: Int, knot: Str) {
   expect tab.count(css(".guesses")) == 0
 }
 
+// A good guess at thread No. 2 of each kind.
+table good_guess(kind: Kind) -> (Int, Int, Str) {
+  :skein   => (159, 144, "D2")
+  :combed  => (149, 25, "A1")
+  :corner  => (153, 10, "E2")
+  :decoys  => (212, 23, "B4")
+  :crossed => (127, 50, "E2")
+  :thimble => (128, 9, "B2")
+}
+
+// On Loose skein No. 2, this scores 90.
+pub fn cut_well(tab: BrowserTab, kind: Kind = :skein) {
+  (ribbon, grain, knot) = good_guess(kind)
+  guess(tab, ribbon, grain, knot)
+}
+
+// The same guess at any thread. On Loose skein No. 2, it scores 14.
+pub fn cut_poorly(tab: BrowserTab) { guess(tab, 128, 90, "A1") }
+
+// Skips the unwinding, and gives the score.
+pub fn see_result(tab: BrowserTab) -> Int {
+  tab.click("Skip to the result")
+  text_of(tab, "#score").cut(' ').0.to_int() else panic("there's no score")
+}
+
 // The guess that's being made, which shows only while the cloth is covered.
 pub fn draft(tab: BrowserTab) -> Text {
   "{text_of(tab, "#ribbon")}, {tab.value("Angle of the grain")}°, {text_of(tab, "#pin")}"
 }
+
+pub fn notebook_length(tab: BrowserTab) -> Text { text_of(tab, "#length .figure").cut_text(" ±").0 }
+
+pub fn needle_count(tab: BrowserTab) -> Int {
+  tab.click("Ledger")
+  counts = tab.texts(css(".ledger td.counts")).sum(it => it.words().list().size)
+  tab.click("Close")
+  counts
+}
+
+pub fn warns_of_seen_thread(tab: BrowserTab) -> Bool {
+  tab.is_visible("You've seen this thread before, so this round doesn't count toward your best.")
+}
+
+// There's none of a thread or of a day, in any words.
+pub fn has_no_warning(tab: BrowserTab) -> Bool { tab.count(css(".seen")) == 0 }
 
 pub fn best_scores(tab: BrowserTab) -> List<Text> {
   tab.click("Threads")

@@ -1,19 +1,22 @@
 // Steps that the tests of a day's work share.
 import test_tabs { BrowserTab, css, wait }
-import ./playing { guess, open_at, scatter_all_over, text_of }
+import ./playing {
+  cut_poorly, cut_well, notebook_length, open_at, scatter_all_over, see_result, text_of,
+}
+import ./rules/puzzle { Kind }
 
-// A thread's handfuls, what the notebook then says, the day's handfuls left, the guess and its
+// A thread's handfuls, what the notebook then says, the day's handfuls left, and a good cut's
 // score.
-pub data Play { handfuls: Int, notebook: Text, left: Int, guess: (Int, Int, Text), score: Int }
+pub data Play { handfuls: Int, notebook: Text, left: Int, score: Int }
 
 // This is playing well, on day No. 2.
 pub const good_plays: List<Play> = [
-  Play { handfuls: 5, notebook: "17.5 m", left: 25, guess: (159, 144, "D2"), score: 90 },
-  Play { handfuls: 5, notebook: "13.1 m", left: 20, guess: (149, 25, "A1"), score: 82 },
-  Play { handfuls: 5, notebook: "19.6 m", left: 15, guess: (153, 10, "E2"), score: 95 },
-  Play { handfuls: 6, notebook: "17.4 m", left: 9, guess: (212, 23, "B4"), score: 90 },
-  Play { handfuls: 6, notebook: "12.5 m", left: 3, guess: (127, 50, "E2"), score: 92 },
-  Play { handfuls: 3, notebook: "14.0 m", left: 0, guess: (128, 9, "B2"), score: 100 },
+  Play { handfuls: 5, notebook: "17.5 m", left: 25, score: 90 },
+  Play { handfuls: 5, notebook: "13.1 m", left: 20, score: 82 },
+  Play { handfuls: 5, notebook: "19.6 m", left: 15, score: 95 },
+  Play { handfuls: 6, notebook: "17.4 m", left: 9, score: 90 },
+  Play { handfuls: 6, notebook: "12.5 m", left: 3, score: 92 },
+  Play { handfuls: 3, notebook: "14.0 m", left: 0, score: 100 },
 ]
 
 pub fn open_day(number: Int = 2, browser: Str = "tab") -> BrowserTab {
@@ -24,21 +27,6 @@ pub fn standing(tab: BrowserTab) -> Text { text_of(tab, "#place, #points, #handf
 
 pub const at_start =
   "Thread 1 of 6 | 0 points so far | 30 handfuls left in the day. | This thread may take 12."
-
-pub fn notebook_length(tab: BrowserTab) -> Text { text_of(tab, "#length .figure").cut_text(" ±").0 }
-
-pub fn cut_well(tab: BrowserTab, place: Int) {
-  (ribbon, grain, knot) = good_plays[place].guess
-  guess(tab, ribbon, grain, knot)
-}
-
-pub fn cut_poorly(tab: BrowserTab) { guess(tab, 128, 90, "A1") }
-
-// Skips the unwinding, and gives the score.
-pub fn see_result(tab: BrowserTab) -> Int {
-  tab.click("Skip to the result")
-  text_of(tab, "#score").cut(' ').0.to_int() else panic("there's no score")
-}
 
 // On a phone, the test may scroll this button to just where the last one was clicked.
 pub fn move_on(tab: BrowserTab) {
@@ -52,7 +40,7 @@ pub fn play_thread_well(tab: BrowserTab, place: Int) {
   scatter_all_over(tab, play.handfuls)
   expect notebook_length(tab) == play.notebook
   expect text_of(tab, "#handfuls") == "{play.left} handfuls left in the day."
-  cut_well(tab, place)
+  cut_well(tab, Kind.all[place])
   expect see_result(tab) == play.score
 }
 
@@ -88,20 +76,8 @@ pub const good_card: List<Text> = [
   "0 handfuls unspent.",
 ]
 
-pub fn shows_days_line(tab: BrowserTab) -> Bool {
+pub fn warns_of_seen_day(tab: BrowserTab) -> Bool {
   tab.is_visible(
     "You've seen one of these threads before, so this day doesn't count toward your best."
   )
-}
-
-pub fn choose(tab: BrowserTab, title: Str) {
-  tab.click("Threads")
-  tab.click(css(".threads strong", text: title))
-}
-
-pub fn needle_count(tab: BrowserTab) -> Int {
-  tab.click("Ledger")
-  counts = tab.texts(css(".ledger td.counts")).sum(it => it.words().list().size)
-  tab.click("Close")
-  counts
 }

@@ -1,7 +1,7 @@
 import random
 import test_tabs { BrowserTab, css, open_tab, wait }
 import ./playing {
-  best_scores, draft, guess, open_game, scatter_all_over, set_guess, text_of, throw,
+  best_scores, choose, draft, guess, open_game, scatter_all_over, set_guess, text_of, throw,
 }
 import ./rules/angle { Angle }
 import ./rules/cloth { Block }
@@ -86,12 +86,7 @@ test "a round that was reloaded goes on to the same needles and the same result"
 test "a round that was cut, or swept away, doesn't come back" {
   tab = open_game()
   scatter_all_over(tab, 1)
-  if each(false, true) {
-    guess(tab, 140, 170, "C3")
-  } else {
-    tab.click("Threads")
-    tab.click(css(".threads strong", text: "Combed"))
-  }
+  if each(false, true) { guess(tab, 140, 170, "C3") } else { choose(tab, "Combed") }
 
   tab.reload()
   expect text_of(tab, "#handfuls") == "12 handfuls left"
@@ -122,8 +117,7 @@ test "the needles' aim outlasts a reload and a change of thread, and the guess d
   expect text_of(tab, "[aria-pressed=true], .falls output") == "One way | 60°"
 
   set_guess(tab, 159, 144, "D2")
-  tab.click("Threads")
-  tab.click(css(".threads strong", text: "Combed"))
+  choose(tab, "Combed")
   expect text_of(tab, ".label h2, #handfuls, [aria-pressed=true], .falls output")
     == "Combed | 12 handfuls left | One way | 60°"
   tab.click("Make your guess")

@@ -1,9 +1,12 @@
 import random
 import test_tabs { BrowserTab, css, open_blank_tab, wait }
-import ./playing { best_scores, open_game, scatter_all_over, text_of, throw }
+import ./playing {
+  best_scores, choose, cut_poorly, cut_well, needle_count, open_game, scatter_all_over, text_of,
+  throw,
+}
 import ./playing_days {
-  at_start, card, choose, cut_poorly, cut_well, good_card, hurry_through, open_day, play_well,
-  see_result, move_on, needle_count, shows_days_line, standing,
+  at_start, card, good_card, hurry_through, move_on, open_day, play_well, standing,
+  warns_of_seen_day,
 }
 import ./rules/puzzle { Kind }
 
@@ -13,7 +16,7 @@ test "a reload keeps the round in hand, goes on from a cut, and gives the same c
   set_time_limit(3m)
   tab = open_day()
   always(
-    () => not shows_days_line(tab),
+    () => not warns_of_seen_day(tab),
     () => {
       play_well(tab, to: 1)
       scatter_all_over(tab, 2)
@@ -22,7 +25,7 @@ test "a reload keeps the round in hand, goes on from a cut, and gives the same c
       expect text_of(tab, "#points, #handfuls") == "90 points so far | 23 handfuls left in the day."
 
       scatter_all_over(tab, 3)
-      cut_well(tab, 1)
+      cut_well(tab, :combed)
       expect tab.is_visible("The thread unwinds…")
       tab.reload()
       expect text_of(tab, ".label h2") == "Crowded corner"
@@ -44,7 +47,7 @@ test "a reload after the sixth cut goes on to the card" {
   set_time_limit(2m)
   tab = open_day()
   hurry_through(tab, 5)
-  cut_well(tab, 5)
+  cut_well(tab, :thimble)
   tab.reload()
   expect card(tab)[0] == "220 of 600" and best_scores(tab)[6] == "Best 220"
 }

@@ -2,9 +2,10 @@
 import test_tabs { BrowserTab, css, wait }
 import ../drawing/layout { Place }
 import ../playing {
-  best_scores, canvas, draft, guess, on_screen, open_game, scatter_all_over, set_guess, text_of,
+  best_scores, canvas, cut_poorly, draft, guess, has_no_warning, needle_count, notebook_length,
+  on_screen, open_game, scatter_all_over, see_result, set_guess, text_of, warns_of_seen_thread,
 }
-import ../playing_days { move_on, needle_count, notebook_length, open_day, see_result }
+import ../playing_days { move_on, open_day }
 
 with test_tabs
 
@@ -26,8 +27,6 @@ fn press_cut(tab: BrowserTab, ribbon: Int, grain: Int, knot: Str) {
   tab.click("Cut the ribbon")
 }
 
-fn shows_seen_line(tab: BrowserTab) -> Bool { tab.count(css(".seen")) > 0 }
-
 test "a short ribbon brings the question, and Measure again goes back to the guess" {
   set_time_limit(2m)
   tab = open_skein()
@@ -40,7 +39,7 @@ test "a short ribbon brings the question, and Measure again goes back to the gue
   tab.type("Length of the ribbon", "159000")
   tab.click("Cut the ribbon")
   expect question(tab) == "" and see_result(tab) == 90
-  expect best_scores(tab)[0] == "Best 90" and not shows_seen_line(tab)
+  expect best_scores(tab)[0] == "Best 90" and has_no_warning(tab)
 }
 
 test "a long ribbon brings the question each time, and Cut anyway is an ordinary cut" {
@@ -53,9 +52,9 @@ test "a long ribbon brings the question each time, and Cut anyway is an ordinary
   expect question(tab) == too_long
   tab.click("Cut anyway")
   expect see_result(tab) == 40 and tab.has_text(css(".results #length"), "0 of 50")
-  expect best_scores(tab)[0] == "Best 40" and not shows_seen_line(tab)
+  expect best_scores(tab)[0] == "Best 40" and has_no_warning(tab)
   tab.reload()
-  expect shows_seen_line(tab)
+  expect warns_of_seen_thread(tab)
 }
 
 test "only a ribbon beyond the marks brings the question, and the chalk and pin never do" {
@@ -124,14 +123,14 @@ test "in a day, a reload drops the question at no cost, and Cut anyway moves the
     == "Thread 1 of 6 | 0 points so far | 25 handfuls left in the day."
   expect needle_count(tab) == 60
   guess(tab, 159, 144, "D2")
-  expect see_result(tab) == 90 and not shows_seen_line(tab)
+  expect see_result(tab) == 90 and has_no_warning(tab)
 
   move_on(tab)
   scatter_all_over(tab, 5)
   press_cut(tab, 250, 25, "A1")
   expect question(tab) == too_long
   tab.click("Cut anyway")
-  expect see_result(tab) == 32 and not shows_seen_line(tab)
+  expect see_result(tab) == 32 and has_no_warning(tab)
   expect text_of(tab, "#points, #handfuls") == "122 points so far | 20 handfuls left in the day."
   move_on(tab)
   expect text_of(tab, "#place, .label h2") == "Thread 3 of 6 | Crowded corner"
@@ -141,10 +140,10 @@ test "a thread that another tab cuts while the question shows has been seen" {
   set_time_limit(2m)
   (asked, other) = (open_skein(), open_game(number: 2))
   press_cut(asked, 250, 144, "D2")
-  expect question(asked) == too_long and not shows_seen_line(other)
-  guess(other, 128, 90, "A1")
+  expect question(asked) == too_long and has_no_warning(other)
+  cut_poorly(other)
   asked.click("Cut anyway")
-  expect see_result(asked) == 40 and shows_seen_line(asked)
+  expect see_result(asked) == 40 and warns_of_seen_thread(asked)
   expect best_scores(asked)[0] == "Best 14"
 }
 

@@ -1,8 +1,11 @@
 import test_tabs { css, wait }
-import ../playing { best_scores, canvas, open_at, open_game, scatter_all_over, text_of, throw }
+import ../playing {
+  best_scores, canvas, cut_poorly, notebook_length, open_at, open_game, scatter_all_over,
+  see_result, text_of, throw,
+}
 import ../playing_days {
-  at_start, card, cut_poorly, good_card, hurry_through, move_on, play_well, notebook_length,
-  open_day, play_thread_well, see_result, shows_days_line, standing,
+  at_start, card, good_card, hurry_through, move_on, open_day, play_thread_well, play_well,
+  standing, warns_of_seen_day,
 }
 import ../rules/puzzle { Kind }
 
@@ -71,7 +74,7 @@ test "throwing every handful early leaves the last three threads with none" {
 test "a day that's played well ends with its card, whose link gives a friend the day from its start" {
   set_time_limit(3m)
   tab = open_day()
-  always(() => not shows_days_line(tab), () => play_well(tab))
+  always(() => not warns_of_seen_day(tab), () => play_well(tab))
   expect card(tab) == good_card
   expect best_scores(tab) == [90, 82, 95, 90, 92, 100, 549].map(it => "Best {it}")
   tab.click("Copy a link to this day")

@@ -1,6 +1,6 @@
 import test_tabs { css, wait }
 import ../drawing/layout { Place }
-import ../playing { color, drag, middle_of, open_game, text_of, throw }
+import ../playing { color, drag, open_game, text_of, throw }
 
 with test_tabs
 

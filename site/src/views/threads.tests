@@ -1,6 +1,8 @@
 import test_tabs { css, open_tab }
-import ../playing_days
-import ../playing { best_scores, guess, open_game, text_of, throw }
+import ../playing_days { at_start, standing }
+import ../playing {
+  best_scores, choose, cut_poorly, guess, list_entry, open_game, see_result, text_of, throw,
+}
 
 with test_tabs
 
@@ -8,7 +10,7 @@ test "the best score is kept through a reload, and a worse one doesn't replace i
   tab = open_game()
   guess(tab, 140, 170, "C3")
   tab.visit("/?kind=skein&thread=2")
-  guess(tab, 128, 90, "A1")
+  cut_poorly(tab)
   expect best_scores(tab) == ["Best 47"] + List<Text>.filled(6, "Not tried")
   tab.visit("/?kind=skein&thread=3")
   guess(tab, 106, 162, "A1")
@@ -20,9 +22,8 @@ test "rounds that overlap in three tabs keep the best score of each kind" {
   (better, worse, other_kind) = (open_game(), open_game(number: 2), open_game(kind: :combed))
   guess(better, 157, 170, "C3")
   guess(other_kind, 140, 170, "C3")
-  guess(worse, 128, 90, "A1")
-  other_kind.click("Skip to the result")
-  (points, _) = text_of(other_kind, "#score").cut(' ')
+  cut_poorly(worse)
+  points = see_result(other_kind)
   for tab in [better, worse, other_kind] {
     expect best_scores(tab)[..3] == ["Best 65", "Best {points}", "Not tried"]
   }
@@ -33,7 +34,7 @@ test "choosing a thread mid-round warns first, and then starts afresh" {
   throw(tab, "A1", "A1")
   tab.click("Threads")
   expect tab.has_text(css("dialog"), "sweeps away the needles")
-  tab.click(css(".threads strong", text: "A thimbleful"))
+  tab.click(list_entry("A thimbleful"))
   expect text_of(tab, ".label h2, #handfuls") == "A thimbleful | 3 handfuls left"
   expect tab.count(css("dialog")) == 0 and not tab.address().contains("thread=")
 }
@@ -41,8 +42,7 @@ test "choosing a thread mid-round warns first, and then starts afresh" {
 test "a new thread can be started while the last is still unwinding" {
   tab = open_game()
   guess(tab, 140, 170, "C3")
-  tab.click("Threads")
-  tab.click(css(".threads strong", text: "Three knots"))
+  choose(tab, "Three knots")
   expect text_of(tab, ".step h2, #handfuls") == "Scatter needles | 10 handfuls left"
 }
 
@@ -76,8 +76,8 @@ test "the list ends with a day's work, which starts a day at random" {
   for _ in 0..2 {
     tab.click("Threads")
     expect tab.texts(css(".threads strong"))[6..] == ["A day's work"]
-    tab.click(css(".threads strong", text: "A day's work"))
-    expect playing_days.standing(tab) == playing_days.at_start and tab.count(css("dialog")) == 0
+    tab.click(list_entry("A day's work"))
+    expect standing(tab) == at_start and tab.count(css("dialog")) == 0
     numbers.add(text_of(tab, ".label span"))
   }
 
