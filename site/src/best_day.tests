@@ -1,5 +1,5 @@
 import json
-import test_tabs { BrowserTab, wait }
+import test_tabs { BrowserTab }
 import ./playing { best_scores, cut_poorly, open_game, see_result, warns_of_seen_thread }
 import ./playing_days {
   card, good_card, hurry_through, move_on, open_day, play_thread_well, play_well, warns_of_seen_day,

@@ -1,8 +1,9 @@
 import test_tabs { BoundingBox, BrowserTab, css, wait }
 import ./drawing/layout { Place }
 import ./playing {
-  canvas, choose, cut_poorly, draft, guess, list_entry, middle_of, open_game, open_phone, point,
-  scatter_all_over, see_result, set_guess, text_of, throw,
+  canvas, choose, cut_poorly, draft, drag_across, guess, list_entry, middle_of, open_game,
+  open_phone, outwait_double_click, pin, point, scatter_all_over, see_result, set_guess, text_of,
+  throw,
 }
 import ./playing_days { at_start, open_day, standing }
 import ./rules/puzzle { Kind }
@@ -19,7 +20,7 @@ test "a double click on a thread in the list starts it with all of its handfuls"
 test "a double click that throws the last handful leaves the pin where it was" {
   tab = open_game(kind: :thimble)
   tab.click("Make your guess")
-  throw(tab, "B2", "B2")
+  pin(tab, "B2")
   tab.click("Scatter more")
   scatter_all_over(tab, 2)
   point(tab, middle_of("E4"))
@@ -54,7 +55,7 @@ fn standing_after(tab: BrowserTab, clicks: [Text], is_cut: Bool, is_double: Bool
   wait(200ms)
   if is_cut { guess(tab, 140, 170, "C3") }
   for i, target in clicks {
-    wait(600ms)
+    outwait_double_click()
     if is_double and i == clicks.size - 1 { tab.double_click(target) } else { tab.click(target) }
   }
 
@@ -91,9 +92,9 @@ test "a later click in the same place counts, and so does a quick one somewhere 
   tab = open_game(kind: :thimble)
   for _ in 0..3 { throw(tab, "E4", "E4") }
   is_later = each(false, true)
-  if is_later { wait(600ms) }
+  if is_later { outwait_double_click() }
   name = if is_later { "E4" } else { "D4" }
-  throw(tab, name, name)
+  pin(tab, name)
   expect text_of(tab, "#pin") == "Pinned in {name}"
 }
 
@@ -108,18 +109,18 @@ test "in a day, a double click skips no question, thread or card, and spends no 
   for choice in Kind.all.map(kind => kind.title) {
     tab.click("Threads")
     tab.double_click(list_entry(choice))
-    wait(600ms)
+    outwait_double_click()
     tab.double_click("Keep playing")
-    wait(600ms)
+    outwait_double_click()
   }
 
   for place in 1..=6 {
     expect text_of(tab, "#place, #handfuls") == "Thread {place} of 6 | 29 handfuls left in the day."
     cut_poorly(tab)
     tab.double_click("Skip to the result")
-    wait(600ms)
+    outwait_double_click()
     tab.double_click(css(".sheet footer button"))
-    wait(600ms)
+    outwait_double_click()
   }
 
   tab.double_click("Another day")
@@ -133,7 +134,7 @@ test "a double click on a list entry that lies under Leave doesn't leave the day
   leave = tab.bounding_box("Leave")
   tab.click("Keep playing")
   tab.click("Threads")
-  wait(600ms)
+  outwait_double_click()
   list = tab.bounding_box(css(".threads"))
   tab.point_at(css(".threads"), leave.x + 10.0 - list.x, leave.y + 10.0 - list.y)
   tab.double_click(css(".threads"))
@@ -164,7 +165,7 @@ fn press_at(tab: BrowserTab, pointer: Pointer, at: Place) {
 }
 
 fn press_twice(tab: BrowserTab, pointer: Pointer, at: Place) {
-  wait(600ms)
+  outwait_double_click()
   press_at(tab, if pointer == :mouse { :mouse } else { :finger }, at)
   wait(150ms)
   press_at(tab, pointer, at)
@@ -200,7 +201,7 @@ test "a double press on Measure again leaves the sliders alone, and a later pres
   cut = tab.bounding_box("Cut the ribbon")
   tab.scroll_by(page, 0.0, cut.y + cut.height - F64(height))
   tab.tap("Cut the ribbon")
-  wait(600ms)
+  outwait_double_click()
   var at = center(tab, "Measure again")
   if pointer == :mouse { at.y = tab.bounding_box("Measure again").y + 4.0 }
   press_twice(tab, pointer, at)
@@ -222,10 +223,10 @@ table Closing | opener: Str      | button: Str? {
 
 // Opens the dialog without scrolling the page, and gives the box in which a press closes it.
 fn Closing.open(self, tab: BrowserTab) -> BoundingBox {
-  wait(600ms)
+  outwait_double_click()
   press_at(tab, :mouse, Place { x: 2.0, y: 2.0 })
   tab.fire_event(@opener, "click")
-  wait(600ms)
+  outwait_double_click()
   dialog = tab.bounding_box(css("dialog"))
   button = @button else return BoundingBox { ..dialog, y: dialog.y + dialog.height, height: 10.0 }
   tab.scroll_by(css("dialog"), 0.0, 5000.0)
@@ -273,7 +274,7 @@ test "the second press that dismisses a toast doesn't pull the ribbon beneath it
   guess(tab, 159, 144, "D2")
   _ = see_result(tab)
   for button in ["Copy a link to this thread", "Another like this"] {
-    wait(600ms)
+    outwait_double_click()
     tab.click(button)
   }
 
@@ -299,7 +300,7 @@ test "a button that was uncovered takes presses after half a second, however qui
 test "clicking away at a patch as the handfuls run out pins nothing" {
   tab = open_game(kind: :thimble)
   for _ in 0..7 {
-    throw(tab, "E4", "E4")
+    drag_across(tab, "E4", "E4")
     wait(300ms)
   }
 
@@ -310,7 +311,7 @@ test "quick swipes all scroll, even from where a dialog has just been closed" {
   tab = open_phone("/?kind=skein&thread=2", 844, 340)
   at = Place { x: 40.0, y: 300.0 }
   tab.tap("How it works")
-  wait(600ms)
+  outwait_double_click()
   press_at(tab, :finger, at)
   for _ in 0..4 {
     wait(150ms)

@@ -1,9 +1,7 @@
 import test_tabs { BrowserTab, css }
 import ./drawing/layout { Place }
-import ./playing { canvas, open_game, text_of }
-import ./rules/helpers { block }
-import ./rules/puzzle { Puzzle }
-import ./rules/round { Round }
+import ./playing { canvas, open_game, tape_x, text_of }
+import ./rules/helpers { readings_of }
 
 with test_tabs
 
@@ -18,9 +16,8 @@ test "the arrows aim, Shift widens, and Enter scatters once even if it's held" {
   tab.key_up("enter")
   expect text_of(tab, "#handfuls") == "11 handfuls left"
 
-  var round = Round(Puzzle { kind: :skein, number: 1 })
-  _ = round.scatter(block("B2", "C3"), :any_way)
-  counts = round.readings.map(it => "{it.crossings}").join(", ")
+  readings = readings_of([("B2", "C3", :any_way)])
+  counts = readings.map(it => "{it.crossings}").join(", ")
   expect text_of(tab, "#news") == "The last handful counted {counts}. Aiming at B2 to C3."
 }
 
@@ -107,7 +104,7 @@ test "a whole day can be played keys alone" {
 
 test "a click on the tape pulls the ribbon but throws nothing, and Space aims before it scatters" {
   tab = open_game(number: 2)
-  on_tape = Place { x: 62.0 + 29.0 * 14.0, y: 615.0 }
+  on_tape = Place { x: tape_x(14.0), y: 615.0 }
   playing.drag(tab, on_tape, on_tape)
   expect text_of(tab, ".step h2, #handfuls") == "Scatter needles | 12 handfuls left"
 

@@ -1,5 +1,5 @@
 import test_tabs { BrowserTab, css }
-import ./playing { best_scores, choose, cut_poorly, needle_count, scatter_all_over, text_of }
+import ./playing { best_scores, choose, cut_poorly, needle_count, pin, scatter_all_over, text_of }
 import ./playing_days { at_start, hurry_through, open_day, play_well, standing, warns_of_seen_day }
 
 with test_tabs
@@ -43,7 +43,7 @@ fn reach(tab: BrowserTab, moment: Moment) {
     :untouched => {}
     :pinned => {
       tab.click("Make your guess")
-      playing.throw(tab, "B2", "B2")
+      pin(tab, "B2")
     }
     :thrown => scatter_all_over(tab, 1)
     :unwinding => cut_poorly(tab)

@@ -34,6 +34,13 @@ pub fn on_screen(tab: BrowserTab, place: Place) -> Place {
 
 pub fn middle_of(name: Str) -> Place { layout.patch_area(helpers.patch(name)).middle() }
 
+// How far across the picture the tape reads this many meters. These figures are the tests' own, so
+// that they can check bench.stet's.
+pub fn tape_x(meters: F64) -> F64 { 62.0 + 29.0 * meters }
+
+// Waits out the half second in which the next press could be taken for half of a double click.
+pub fn outwait_double_click() { wait(600ms) }
+
 pub fn point(tab: BrowserTab, place: Place) {
   at = on_screen(tab, place)
   tab.point_at(canvas, at.x, at.y)
@@ -46,7 +53,21 @@ pub fn drag(tab: BrowserTab, from: Place, to: Place) {
   tab.pointer_up()
 }
 
-pub fn throw(tab: BrowserTab, from: Str, to: Str) { drag(tab, middle_of(from), middle_of(to)) }
+// What this does depends on the stage. Where a test means one thing by it, it says `throw` or
+// `pin`.
+pub fn drag_across(tab: BrowserTab, from: Str, to: Str) {
+  drag(tab, middle_of(from), middle_of(to))
+}
+
+pub fn throw(tab: BrowserTab, from: Str, to: Str) {
+  expect tab.is_visible("Scatter needles")
+  drag_across(tab, from, to)
+}
+
+pub fn pin(tab: BrowserTab, name: Str) {
+  expect tab.is_visible("Cut the ribbon")
+  drag_across(tab, name, name)
+}
 
 // A thread's entry in the list, or a day's.
 pub fn list_entry(title: Str) -> Text { css(".threads strong", text: title) }
@@ -66,7 +87,7 @@ pub fn set_guess(tab: BrowserTab, ribbon: Int, grain: Int, knot: Str) {
     tab.click(css("button", text: "Make your guess"))
   }
 
-  throw(tab, knot, knot)
+  pin(tab, knot)
   tab.type("Length of the ribbon", "{ribbon * 1000}")
   tab.type("Angle of the grain", "{grain}")
 }

@@ -1,7 +1,8 @@
 // Steps that the tests of a day's work share.
-import test_tabs { BrowserTab, css, wait }
+import test_tabs { BrowserTab, css }
 import ./playing {
-  cut_poorly, cut_well, notebook_length, open_at, scatter_all_over, see_result, text_of,
+  cut_poorly, cut_well, notebook_length, open_at, outwait_double_click, scatter_all_over,
+  see_result, text_of,
 }
 import ./rules/puzzle { Kind }
 
@@ -30,7 +31,7 @@ pub const at_start =
 
 // On a phone, the test may scroll this button to just where the last one was clicked.
 pub fn move_on(tab: BrowserTab) {
-  wait(600ms)
+  outwait_double_click()
   tab.click(css(".sheet footer button"))
 }
 

@@ -1,7 +1,8 @@
 import random
-import test_tabs { BrowserTab, css, open_tab, wait }
+import test_tabs { BrowserTab, css, open_tab }
 import ./playing {
-  best_scores, choose, draft, guess, open_game, scatter_all_over, set_guess, text_of, throw,
+  best_scores, choose, draft, drag_across, guess, open_game, outwait_double_click, scatter_all_over,
+  set_guess, text_of, throw,
 }
 import ./rules/angle { Angle }
 import ./rules/cloth { Block }
@@ -35,7 +36,7 @@ fn some_moves(seed: Int) -> List<Move> {
 fn make(tab: BrowserTab, move: Move) {
   is_scattering = tab.is_visible("Scatter all over")
   match move {
-    :touch(block) => throw(tab, block.start.name(), block.end.name())
+    :touch(block) => drag_across(tab, block.start.name(), block.end.name())
     :aim(degrees) => if is_scattering {
       tab.click("One way")
       tab.type("Angle of the needles", "{degrees / 15 * 15}")
@@ -49,10 +50,10 @@ fn make(tab: BrowserTab, move: Move) {
   }
 }
 
-// What the page shows, once the pointer is off the cloth.
+// What the page shows, once the pointer is off the cloth and the last click is over.
 fn at_rest(tab: BrowserTab) -> Text {
   tab.hover(css("h1"))
-  wait(600ms)
+  outwait_double_click()
   tab.screen()
 }
 

@@ -1,8 +1,8 @@
 import random
-import test_tabs { BrowserTab, css, open_blank_tab, wait }
+import test_tabs { BrowserTab, css, open_blank_tab }
 import ./playing {
-  best_scores, choose, cut_poorly, cut_well, needle_count, open_game, scatter_all_over, text_of,
-  throw,
+  best_scores, choose, cut_poorly, cut_well, needle_count, open_game, pin, scatter_all_over,
+  text_of,
 }
 import ./playing_days {
   at_start, card, good_card, hurry_through, move_on, open_day, play_well, standing,
@@ -62,7 +62,7 @@ test "a day from the list is kept from its start, and by its own link or by none
 
   scatter_all_over(tab, 1)
   tab.click("Make your guess")
-  throw(tab, "B2", "B2")
+  pin(tab, "B2")
   before = text_of(tab, ".sheet")
   for address in ["/?day={number}", "/", "/?day=0", "/?kind=combed&thread=9&day={number}"] {
     tab.visit(address)

@@ -1,11 +1,10 @@
 // Reads back the words and numbers on the canvas. That they show as ink is tested in scene.tests.
 import test_tabs { BrowserTab, wait }
-import ../playing { guess, middle_of, open_game, scatter_all_over, throw }
+import ../playing { guess, middle_of, open_game, scatter_all_over, tape_x, throw }
 import ../rules/cloth { Patch }
-import ../rules/helpers { block, patch }
+import ../rules/handful { Fall }
+import ../rules/helpers { readings_of }
 import ../rules/needle { Reading }
-import ../rules/puzzle { Puzzle }
-import ../rules/round { Round }
 
 with test_tabs, Lettering = NoInk {}
 
@@ -49,13 +48,6 @@ fn counts() -> List<Label> {
   })
 }
 
-// The needles that the page's first thread gives for these drags.
-fn readings_of(throws: [(Str, Str)]) -> List<Reading> {
-  var round = Round(Puzzle { kind: :skein, number: 1 })
-  for (from, to) in throws { _ = round.scatter(block(from, to), :any_way) }
-  round.readings
-}
-
 fn middle_place(reading: Reading) -> Place {
   Place {
     x: 50.0 + F64(reading.needle.middle.x) / 10.0,
@@ -64,12 +56,14 @@ fn middle_place(reading: Reading) -> Place {
 }
 
 // These give needles that count nothing, and needles that count more than the glow tells apart.
-const sparse_and_crowded: [(Str, Str)] = [("A1", "F4"), ("C2", "C3"), ("C2", "C2")]
+const sparse_and_crowded: [(Str, Str, Fall)] = [
+  ("A1", "F4", :any_way), ("C2", "C3", :any_way), ("C2", "C2", :any_way),
+]
 
 test "each needle has its own count written on it, and there are no other counts" {
   set_time_limit(2m)
   tab = open_still()
-  for (from, to) in sparse_and_crowded { throw(tab, from, to) }
+  for (from, to, _) in sparse_and_crowded { throw(tab, from, to) }
   wait(200ms)
 
   (readings, written) = (readings_of(sparse_and_crowded), counts())
@@ -87,7 +81,7 @@ test "each needle has its own count written on it, and there are no other counts
 test "after the cut, each needle that was crossed has its count beside its eye" {
   set_time_limit(2m)
   tab = open_still()
-  for (from, to) in sparse_and_crowded { throw(tab, from, to) }
+  for (from, to, _) in sparse_and_crowded { throw(tab, from, to) }
   guess(tab, 140, 170, "C3")
   wait(200ms)
 
@@ -140,8 +134,10 @@ fn verdicts(all: [Label], place: Patch) -> List<Text> {
 test "a patch has its share written on it if it has needles, and a ? if it has none" {
   set_time_limit(2m)
   tab = open_still()
-  throws = [("A1", "F2"), ("C2", "C2"), ("F4", "F4")]
-  for (from, to) in throws { throw(tab, from, to) }
+  throws: [(Str, Str, Fall)] = [
+    ("A1", "F2", :any_way), ("C2", "C2", :any_way), ("F4", "F4", :any_way),
+  ]
+  for (from, to, _) in throws { throw(tab, from, to) }
   wait(200ms)
 
   (readings, written) = (readings_of(throws), labels())
@@ -196,7 +192,7 @@ test "the tape is numbered at every meter, or at every fifth on a phone" {
   on_tape = labels().filter(it => 604.0 < it.at.y < 632.0)
   expect on_tape.size == 25 / gap + 1
   for meters in 0..=25 by gap {
-    expect texts_near(on_tape, Place { x: 62.0 + 29.0 * F64(meters), y: 615.0 }) == ["{meters}"]
+    expect texts_near(on_tape, Place { x: tape_x(F64(meters)), y: 615.0 }) == ["{meters}"]
   }
 }
 

@@ -1,8 +1,6 @@
 import test_tabs { wait }
 import ../playing { color, open_game, throw }
-import ../rules/helpers { block }
-import ../rules/puzzle { Puzzle }
-import ../rules/round { Round }
+import ../rules/helpers { readings_of }
 
 test "each needle lies where it fell, and glows by its own count" with test_tabs {
   tab = open_game()
@@ -11,10 +9,9 @@ test "each needle lies where it fell, and glows by its own count" with test_tabs
   throw(tab, "B2", "E4")
   wait(2s)
 
-  var round = Round(Puzzle { kind: :skein, number: 1 })
-  _ = round.scatter(block("B2", "E4"), :one_way(60))
-  expect Set.of(round.readings.map(it => it.crossings)).size >= 4
-  for reading in round.readings {
+  readings = readings_of([("B2", "E4", :one_way(60))])
+  expect Set.of(readings.map(it => it.crossings)).size >= 4
+  for reading in readings {
     middle = layout.place_of(reading.needle.middle)
     (along, across) = (
       color(tab, middle + layout.heading(60.0) * 16.0),

@@ -1,28 +1,23 @@
 // Finds the ink of the numbers in the finished picture, so none is hidden by later paint, or is the
 // color of its ground. lettering.tests reads what they say.
 import test_tabs { BrowserTab, TestColor, wait }
-import ../playing { canvas, guess, middle_of, open_game, throw }
-import ../rules/helpers { block, patch }
-import ../rules/puzzle { Puzzle }
-import ../rules/round { Round }
+import ../playing { canvas, guess, middle_of, open_game, tape_x, throw }
+import ../rules/handful { Fall }
+import ../rules/helpers { patch, readings_of }
 import ./layout { Place }
 
 with test_tabs
 
-// The first thread after one handful on its top half, on a screen that's sharp enough to read.
+const top_half: [(Str, Str, Fall)] = [("A1", "F2", :any_way)]
+
+// The first thread after that handful, on a screen that's sharp enough to read.
 fn open_sharp() -> BrowserTab {
   tab = open_game()
   tab.resize(1280, 800, pixel_ratio: 3.0)
   tab.set_reduced_motion(true)
-  throw(tab, "A1", "F2")
+  for (from, to, _) in top_half { throw(tab, from, to) }
   wait(200ms)
   tab
-}
-
-fn its_readings() -> List<Reading> {
-  var round = Round(Puzzle { kind: :skein, number: 1 })
-  _ = round.scatter(block("A1", "F2"), :any_way)
-  round.readings
 }
 
 // How many strokes a level line meets, from `reach` on the left of a place to as far on its right.
@@ -43,7 +38,7 @@ fn is_pale(seen: TestColor) -> Bool { seen.a > 120 and seen.g > 100 }
 
 test "each needle's count shows on its bead, where a 0 has two strokes and a 1 has one" {
   set_time_limit(2m)
-  (tab, readings) = (open_sharp(), its_readings())
+  (tab, readings) = (open_sharp(), readings_of(top_half))
   expect readings.any(it => it.crossings == 0) and readings.any(it => it.crossings == 1)
   for reading in readings {
     middle = layout.place_of(reading.needle.middle)
@@ -61,11 +56,11 @@ test "a patch's share or its ? shows on the cloth, and the tape's numbers and la
   known = layout.patch_area(patch("A1"))
   expect strokes(tab, Place { x: known.right() - 24.0, y: known.bottom() - 15.0 }, 16, is_pale) >= 4
   expect strokes(tab, middle_of("A4") + Place { x: 0.0, y: -2.0 }, 8, seen => seen.r > 180) > 0
-  expect strokes(tab, Place { x: 62.0 + 29.0 * 1.0, y: 615.0 }, 8, is_dark) == 1
-  expect strokes(tab, Place { x: 62.0 + 29.0 * 11.0, y: 615.0 }, 8, is_dark) == 2
+  expect strokes(tab, Place { x: tape_x(1.0), y: 615.0 }, 8, is_dark) == 1
+  expect strokes(tab, Place { x: tape_x(11.0), y: 615.0 }, 8, is_dark) == 2
 
-  said = F64(Survey.of(its_readings()).length else 0) / 10_000.0
-  expect strokes(tab, Place { x: 62.0 + 29.0 * said, y: 581.0 }, 30, is_pale) >= 8
+  said = F64(Survey.of(readings_of(top_half)).length else 0) / 10_000.0
+  expect strokes(tab, Place { x: tape_x(said), y: 581.0 }, 30, is_pale) >= 8
 }
 
 test "after the cut, the counts show beside the needles, and the lengths on ribbon and thread" {
@@ -73,7 +68,7 @@ test "after the cut, the counts show beside the needles, and the lengths on ribb
   tab = open_sharp()
   guess(tab, 140, 170, "F4")
   wait(200ms)
-  for reading in its_readings().filter(it => it.crossings > 0) {
+  for reading in readings_of(top_half).filter(it => it.crossings > 0) {
     lying = reading.needle
     beside_eye = layout.place_of(lying.middle) - layout.heading(F64(lying.angle)) * 36.6
     expect strokes(tab, beside_eye, 4, is_dark) > 0

@@ -1,5 +1,5 @@
 import ./handful { Fall }
-import ./helpers { block, patch, reading, throw }
+import ./helpers { add_handfuls, block, patch, reading }
 import ./puzzle { Kind, Number, Puzzle }
 import ./round { Round }
 
@@ -16,7 +16,7 @@ test "the truth is within the margin in about two rounds out of three, or a few 
   for luck in 0..120 {
     laid = Puzzle { kind: Kind.all[luck % 6], number: luck + 1 }.thread()
     var readings = List<Reading>()
-    throw(edit readings, laid, block("A1", "F4"), :any_way, 10, luck)
+    add_handfuls(edit readings, laid, block("A1", "F4"), :any_way, 10, luck)
     if (estimate.length(readings) - laid.length()).abs() <= margin(readings) { hits += 1 }
   }
 

@@ -1,4 +1,4 @@
-import ./helpers { block, patch, reading, throw }
+import ./helpers { add_handfuls, block, patch, reading }
 import ./puzzle { Kind, Puzzle }
 
 test "a patch's estimate is π/2 × its area × its crossings per needle ÷ the needle's length" {
@@ -35,7 +35,7 @@ test "estimates average out to the true length, on every kind of thread" {
   laid = Puzzle { kind: each(Kind.all), number: 1 }.thread()
   share = average_share(luck => {
     var readings = List<Reading>()
-    throw(edit readings, laid, block("A1", "F4"), :any_way, 10, luck)
+    add_handfuls(edit readings, laid, block("A1", "F4"), :any_way, 10, luck)
     length(readings)
   }, laid.length())
 
@@ -49,8 +49,8 @@ test "they still do when most of the needles are heaped on the crowded corner" {
   var careless = 0
   share = average_share(luck => {
     var readings = List<Reading>()
-    throw(edit readings, laid, block("A1", "F4"), :any_way, 6, luck)
-    throw(edit readings, laid, corner, :any_way, 12, luck)
+    add_handfuls(edit readings, laid, block("A1", "F4"), :any_way, 6, luck)
+    add_handfuls(edit readings, laid, corner, :any_way, 12, luck)
     careless += unweighted_length(readings) else 0
     length(readings)
   }, laid.length())
@@ -63,8 +63,8 @@ test "needles that all point one way are fooled by combed thread" {
   laid = Puzzle { kind: :combed, number: 1 }.thread()
   grain = laid.grain().angle()
   var along = List<Reading>(), across = List<Reading>()
-  throw(edit along, laid, block("A1", "F4"), :one_way(grain), 12, 1)
-  throw(edit across, laid, block("A1", "F4"), :one_way((grain + 90) % 180), 12, 1)
+  add_handfuls(edit along, laid, block("A1", "F4"), :one_way(grain), 12, 1)
+  add_handfuls(edit across, laid, block("A1", "F4"), :one_way((grain + 90) % 180), 12, 1)
   expect length(along) * 100 < laid.length() * 65
   expect length(across) * 100 > laid.length() * 120
 }

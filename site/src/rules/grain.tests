@@ -1,4 +1,4 @@
-import ./helpers { block, reading, throw }
+import ./helpers { add_handfuls, block, reading }
 import ./puzzle { Kind, Puzzle }
 
 test "the grain is the direction in which needles are crossed least" {
@@ -51,7 +51,7 @@ fn usual_error(kind: Kind, handfuls: Int) -> Int {
   errors = List.filled_by(15, i => {
     laid = Puzzle { kind, number: i + 1 }.thread()
     var readings = List<Reading>()
-    throw(edit readings, laid, block("A1", "F4"), :any_way, handfuls, i)
+    add_handfuls(edit readings, laid, block("A1", "F4"), :any_way, handfuls, i)
     angle.between(direction(readings) else panic("no grain"), laid.grain().angle())
   })
 

@@ -2,6 +2,8 @@ import ./angle { Angle }
 import ./cloth { Block, Patch }
 import ./handful { Fall }
 import ./needle { Needle, Reading }
+import ./puzzle { Puzzle }
+import ./round { Round }
 import ./thread { Thread }
 
 pub fn patch(name: Str) -> Patch {
@@ -16,7 +18,7 @@ pub fn reading(name: Str, crossings: Size, angle: Angle = 0, is_aimed: Bool = fa
 }
 
 // Throws real handfuls at a thread, with no limit on how many.
-pub fn throw(
+pub fn add_handfuls(
   edit readings: List<Reading>,
   laid: Thread,
   target: Block,
@@ -29,4 +31,12 @@ pub fn throw(
       readings.push(Reading { needle, crossings: laid.crossings(needle) })
     }
   }
+}
+
+// The needles that Loose skein of this number gives for these throws, each from one patch to
+// another.
+pub fn readings_of(throws: [(Str, Str, Fall)], number: Int = 1) -> List<Reading> {
+  var round = Round(Puzzle { kind: :skein, number })
+  for (from, to, fall) in throws { _ = round.scatter(block(from, to), fall) }
+  round.readings
 }

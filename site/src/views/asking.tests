@@ -1,9 +1,10 @@
 // The question that comes before a far-off ribbon is cut.
-import test_tabs { BrowserTab, css, wait }
+import test_tabs { BrowserTab, css }
 import ../drawing/layout { Place }
 import ../playing {
   best_scores, canvas, cut_poorly, draft, guess, has_no_warning, needle_count, notebook_length,
-  on_screen, open_game, scatter_all_over, see_result, set_guess, text_of, warns_of_seen_thread,
+  on_screen, open_game, outwait_double_click, scatter_all_over, see_result, set_guess, tape_x,
+  text_of, warns_of_seen_thread,
 }
 import ../playing_days { move_on, open_day }
 
@@ -153,7 +154,7 @@ test "a double click on Cut the ribbon leaves the question showing" {
   set_guess(tab, 16, 144, "D2")
   tab.resize(each(1280, 375), 800)
   tab.double_click("Cut the ribbon")
-  wait(600ms)
+  outwait_double_click()
   expect question(tab) == too_short and tab.is_focused("Measure again")
   expect not tab.overflows_horizontally(css("html"))
 }
@@ -167,7 +168,7 @@ test "the second of two clicks or taps doesn't answer, even where an answer come
   under = tab.bounding_box(answer)
   tab.click("Measure again")
   tab.scroll_by(css("html"), 0.0, tab.bounding_box("Cut the ribbon").y - under.y)
-  wait(600ms)
+  outwait_double_click()
 
   button = tab.bounding_box("Cut the ribbon")
   (x, y) = (under.x + 10.0 - button.x, under.y + 10.0 - button.y)
@@ -182,7 +183,7 @@ test "the second of two clicks or taps doesn't answer, even where an answer come
     tab.double_click("Cut the ribbon")
   }
 
-  wait(600ms)
+  outwait_double_click()
   expect question(tab) == too_short
   tab.tap(answer)
   expect question(tab) == ""
@@ -192,7 +193,7 @@ test "a double click on Measure again doesn't move the pin that lies under it" {
   set_time_limit(2m)
   tab = open_skein()
   press_cut(tab, 16, 144, "D2")
-  wait(600ms)
+  outwait_double_click()
   tab.double_click("Measure again")
   expect question(tab) == "" and draft(tab) == "1.6 m, 144°, Pinned in D2"
 }
@@ -201,7 +202,7 @@ test "a finger that's still on the ribbon can't pull it while the question shows
   set_time_limit(2m)
   tab = open_skein()
   set_guess(tab, 16, 144, "D2")
-  end = on_screen(tab, Place { x: 62.0 + 29.0 * 1.6, y: 654.0 })
+  end = on_screen(tab, Place { x: tape_x(1.6), y: 654.0 })
   tab.finger_down(canvas, end.x, end.y)
   tab.press_in("Cut the ribbon", "enter")
   tab.finger_move(css("dialog"), 0.0, 0.0)

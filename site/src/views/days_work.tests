@@ -1,6 +1,6 @@
 import test_tabs { css, wait }
 import ../playing {
-  best_scores, canvas, cut_poorly, notebook_length, open_at, open_game, scatter_all_over,
+  best_scores, canvas, cut_poorly, notebook_length, open_at, open_game, pin, scatter_all_over,
   see_result, text_of, throw,
 }
 import ../playing_days {
@@ -52,7 +52,7 @@ test "throwing every handful early leaves the last three threads with none" {
     expect text_of(tab, ".step h2") == "Make your guess" and not tab.is_visible("Scatter more")
     if place == 2 { expect notebook_length(tab) == "17.3 m" }
     if place >= 3 {
-      throw(tab, "C2", "C2")
+      pin(tab, "C2")
       for _ in 0..2 { tab.press_in(canvas, "enter") }
       expect text_of(tab, "#handfuls, #allowance")
         == "0 handfuls left in the day. | This thread may take none."

@@ -1,6 +1,6 @@
 import test_tabs { css, wait }
 import ../drawing/layout { Place }
-import ../playing { color, drag, open_game, text_of, throw }
+import ../playing { color, drag, drag_across, open_game, pin, tape_x, text_of, throw }
 
 with test_tabs
 
@@ -8,7 +8,7 @@ test "the ribbon can't be cut until it's pulled out and the knot is pinned" {
   tab = open_game()
   tab.click("Make your guess")
   expect tab.is_disabled("Cut the ribbon")
-  throw(tab, "A1", "E3")
+  drag_across(tab, "A1", "E3")
   expect text_of(tab, "#pin") == "Pinned in E3"
   expect text_of(tab, "#advice") == "Pull out the ribbon before you cut it."
   expect tab.is_disabled("Cut the ribbon")
@@ -20,23 +20,23 @@ test "the ribbon can't be cut until it's pulled out and the knot is pinned" {
 test "the ribbon follows a drag along the tape, and stops at its ends" {
   tab = open_game()
   tab.click("Make your guess")
-  reel = Place { x: 62.0, y: 654.0 }
+  reel = Place { x: tape_x(0.0), y: 654.0 }
   drag(tab, reel, Place { x: 1000.0, y: 300.0 })
   expect text_of(tab, "#ribbon") == "25.0 m"
     and text_of(tab, "#pin") == "Click the cloth to pin it."
   drag(tab, reel, Place { x: -5.0, y: 654.0 })
   expect text_of(tab, "#ribbon") == "0.0 m"
-  drag(tab, reel, Place { x: 62.0 + 29.0 * 14.0, y: 654.0 })
+  drag(tab, reel, Place { x: tape_x(14.0), y: 654.0 })
   expect text_of(tab, "#ribbon") == "14.0 m"
   wait(200ms)
-  expect color(tab, Place { x: 62.0 + 29.0 * 13.0, y: 645.0 }).a == 255
-  expect color(tab, Place { x: 62.0 + 29.0 * 15.0, y: 645.0 }).a == 0
+  expect color(tab, Place { x: tape_x(13.0), y: 645.0 }).a == 255
+  expect color(tab, Place { x: tape_x(15.0), y: 645.0 }).a == 0
 }
 
 test "going back to scatter keeps the guess, and pinning costs no needles" {
   tab = open_game()
   tab.click("Make your guess")
-  throw(tab, "B2", "B2")
+  pin(tab, "B2")
   tab.type("Angle of the grain", "35")
   tab.click("Scatter more")
   expect text_of(tab, "#handfuls") == "12 handfuls left"

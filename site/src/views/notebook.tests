@@ -1,20 +1,11 @@
 import test_tabs { BrowserTab, css, role, wait }
 import ../drawing/layout { Place }
-import ../playing { color, open_game, text_of, throw }
+import ../playing { color, open_game, tape_x, text_of, throw }
 import ../rules/handful { Fall }
-import ../rules/helpers { block }
-import ../rules/needle { Reading }
-import ../rules/puzzle { Kind, Puzzle }
-import ../rules/round { Round }
+import ../rules/helpers { readings_of }
+import ../rules/puzzle { Kind }
 
 with test_tabs
-
-// The needles that the page's first thread gives for these throws.
-fn readings_of(throws: [(Str, Str, Fall)]) -> List<Reading> {
-  var round = Round(Puzzle { kind: :skein, number: 1 })
-  for (from, to, fall) in throws { _ = round.scatter(block(from, to), fall) }
-  round.readings
-}
 
 test "before any needle falls, everything is unknown" {
   expect open_game().texts(css(".figure")) == ["Unknown", "Unknown", "Unknown"]
@@ -39,10 +30,10 @@ test "the length adds up each patch by its own area, and says what it leaves out
 
   // The pointer on the tape is at the same length.
   wait(2s)
-  expect color(tab, Place { x: 62.0 + 29.0 * meters, y: 595.0 }).a == 255
-  expect color(tab, Place { x: 62.0 + 29.0 * (meters + 2.0), y: 595.0 }).a == 0
+  expect color(tab, Place { x: tape_x(meters), y: 595.0 }).a == 255
+  expect color(tab, Place { x: tape_x(meters + 2.0), y: 595.0 }).a == 0
   for side in [-1.0, 1.0] {
-    end = 62.0 + 29.0 * (meters + side * margin)
+    end = tape_x(meters + side * margin)
     expect color(tab, Place { x: end - side, y: 598.0 }).a > 0
     expect color(tab, Place { x: end + 6.0 * side, y: 598.0 }).a == 0
   }

@@ -1,9 +1,10 @@
 import test_tabs { BrowserTab, TestColor, css, wait }
 import ../drawing/layout { Place }
-import ../playing { color, guess, open_game, scatter_all_over, set_guess, text_of, throw }
-import ../rules/helpers { block }
+import ../playing {
+  color, drag_across, guess, open_game, scatter_all_over, set_guess, tape_x, text_of, throw,
+}
+import ../rules/helpers { readings_of }
 import ../rules/puzzle { Puzzle }
-import ../rules/round { Round }
 
 with test_tabs
 
@@ -30,9 +31,8 @@ test "looking back shows what a sample of one crowded patch missed" {
   guess(tab, 200, 47, "C3")
   tab.click("Skip to the result")
 
-  var round = Round(first)
-  _ = round.scatter(block("C2", "C2"), :any_way)
-  meters_for_each_cm2 = 1.5708 * F64(round.readings.sum(it => it.crossings)) / 12.0 / 6.0 / 100.0
+  readings = readings_of([("C2", "C2", :any_way)])
+  meters_for_each_cm2 = 1.5708 * F64(readings.sum(it => it.crossings)) / 12.0 / 6.0 / 100.0
   elsewhere = first.thread().pieces.count(it => cloth.patch_at(it.from).name() != "C2")
   expect tab.texts(css(".lessons li")) == [
     "Weighted by area, your 12 needles said {(meters_for_each_cm2 * 100.0).to_fixed(1)} m. A plain average of them would have said {(meters_for_each_cm2 * 72.0 * 48.0).to_fixed(1)} m.",
@@ -46,7 +46,7 @@ fn is_red(seen: TestColor) -> Bool {
 }
 
 fn is_laid_out_at(tab: BrowserTab, meters: F64) -> Bool {
-  is_red(color(tab, Place { x: 62.0 + 29.0 * meters, y: 684.0 }))
+  is_red(color(tab, Place { x: tape_x(meters), y: 684.0 }))
 }
 
 test "the thread shows only after the cut, and then unwinds to its length beside the ribbon" {
@@ -63,8 +63,8 @@ test "the thread shows only after the cut, and then unwinds to its length beside
   expect is_laid_out_at(tab, 5.0) and not is_laid_out_at(tab, 12.0)
   wait(4s)
   expect is_laid_out_at(tab, 15.6) and not is_laid_out_at(tab, 15.9)
-  expect color(tab, Place { x: 62.0 + 29.0 * 9.9, y: 654.0 }).a == 255
-  expect color(tab, Place { x: 62.0 + 29.0 * 10.1, y: 654.0 }).a == 0
+  expect color(tab, Place { x: tape_x(9.9), y: 654.0 }).a == 255
+  expect color(tab, Place { x: tape_x(10.1), y: 654.0 }).a == 0
   expect tab.count(css("#score")) == 1
 }
 
@@ -99,10 +99,9 @@ test "a dot marks each place where the thread crosses a needle" {
   guess(tab, 140, 170, "F4")
   wait(3s)
 
-  var round = Round(first)
-  _ = round.scatter(block("A1", "F4"), :one_way(0))
+  readings = readings_of([("A1", "F4", :one_way(0))])
   var dots = 0
-  for reading in round.readings {
+  for reading in readings {
     (middle, level) = (reading.needle.middle, F64(reading.needle.middle.y) + 0.001)
     for piece in first.thread().pieces {
       share = (level - F64(piece.from.y)) / F64(piece.to.y - piece.from.y)
@@ -113,14 +112,14 @@ test "a dot marks each place where the thread crosses a needle" {
     }
   }
 
-  expect dots == round.readings.sum(it => it.crossings) and dots > 5
+  expect dots == readings.sum(it => it.crossings) and dots > 5
 }
 
 test "after the cut, the picture takes no more guesses, and another thread starts afresh" {
   tab = open_game()
   throw(tab, "A1", "B2")
   guess(tab, 140, 170, "C3")
-  throw(tab, "F4", "F4")
+  drag_across(tab, "F4", "F4")
   playing.drag(tab, Place { x: 300.0, y: 654.0 }, Place { x: 500.0, y: 654.0 })
   tab.click("Skip to the result")
   expect text_of(tab, "#score") == "47 of 100"

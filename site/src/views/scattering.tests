@@ -1,5 +1,5 @@
-import test_tabs { BrowserTab, css, wait }
-import ../playing { open_game, open_phone, scatter_all_over, text_of, throw }
+import test_tabs { BrowserTab, css }
+import ../playing { open_game, open_phone, outwait_double_click, scatter_all_over, text_of, throw }
 
 with test_tabs
 
@@ -29,7 +29,7 @@ test "on a narrow phone, a finger turns the needles through all twelve angles" {
   (width, height) = each((320, 568), (360, 640))
   tab = open_phone("/?kind=combed&thread=2", width, height)
   tab.tap("One way")
-  wait(600ms)
+  outwait_double_click()
   slider = "Angle of the needles"
   (track, card) = (tab.bounding_box(slider), tab.bounding_box(css(".sheet")))
   expect track.width >= 120.0

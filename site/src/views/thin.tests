@@ -3,7 +3,7 @@ import test_tabs { BrowserTab, css }
 import ../playing { guess, open_game, scatter_all_over, text_of, throw }
 import ../rules/cloth { Block, Patch }
 import ../rules/estimate
-import ../rules/helpers { block, patch }
+import ../rules/helpers { patch, readings_of }
 import ../rules/puzzle { Kind, Puzzle }
 import ../rules/round { Round }
 
@@ -141,11 +141,11 @@ test "one thin patch is written in the singular, beside the other cautions and l
     "In 4 patches the needles mostly point one way, so combed thread could fool them.",
   ]
 
-  var round = Round(Puzzle { kind: :skein, number: 2 })
-  _ = round.scatter(block("C1", "C4"), :one_way(0))
-  crossings = round.readings.filter(it => it.needle.patch().name() == "C1").sum(it => it.crossings)
+  readings = readings_of([("C1", "C4", :one_way(0))], number: 2)
+  crossings = readings.filter(it => it.needle.patch().name() == "C1").sum(it => it.crossings)
   said = 1.5708 * 130.0 * F64(crossings) / 3.0 / 6.0 / 100.0
-  held = 0.003 * F64(round.puzzle.thread().pieces.count(it => patch("C1").has(it.from)))
+  pieces = Puzzle { kind: :skein, number: 2 }.thread().pieces
+  held = 0.003 * F64(pieces.count(it => patch("C1").has(it.from)))
   lessons = look_back(tab)
   expect lessons.size == 3 and crossings > 0
   expect lessons[1]
