@@ -6,7 +6,7 @@ Stet's page tests can't set the browser's text size, so this drives Chromium its
 import itertools
 import sys
 
-from chromium import BUTTON, open_tab
+from chromium import button, open_tab
 
 # The layout changes at 48 and 56 times the text's size.
 WIDTHS = [320, 344, 360, 375, 412, 480, 568, 667, 767, 768, 844, 895, 896, 960, 1119, 1120, 1920]
@@ -42,12 +42,6 @@ HIDDEN_PICTURE = """(({top, bottom, left, right, width, height}) => [
 faults = []
 
 
-def resize(tab, width, height):
-    tab.call("Emulation.setDeviceMetricsOverride",
-             width=width, height=height, deviceScaleFactor=1, mobile=False)
-    tab.expect("[innerWidth, innerHeight]", [width, height])
-
-
 def note(tab, found):
     where = tab.run("""`${innerWidth} by ${innerHeight}, with text of ${
         getComputedStyle(document.documentElement).fontSize}`""")
@@ -57,25 +51,18 @@ def note(tab, found):
 def check_widths(tab, showing):
     tab.expect(f"document.body.innerText.includes('{showing}')", True)
     for width in WIDTHS:
-        resize(tab, width, 568)
+        tab.resize(width, 568)
         note(tab, tab.run(UNUSABLE))
-
-
-def guess(tab, meters):
-    tab.click("Make your guess")
-    tab.pull_ribbon(meters)
-    tab.slide("Angle of the grain", 144)
-    tab.pin()
 
 
 def check_controls(tab):
     """Goes through every screen. The thread after Combed has the longest name."""
     tab.visit("/?kind=combed&thread=2")
-    tab.click("Scatter all over")
+    tab.scatter()
     tab.click("One way")
     tab.slide("Angle of the needles", 165)
     check_widths(tab, "165°")
-    guess(tab, 0.1)
+    tab.guess(0.1)
     check_widths(tab, "Cut the ribbon")
     tab.click("Cut the ribbon")
     check_widths(tab, "Measure again")
@@ -89,26 +76,24 @@ def check_controls(tab):
 
     tab.visit("/?day=2")
     for _ in range(6):
-        guess(tab, 12.8)
-        tab.click("Cut the ribbon")
-        tab.click("Skip to the result")
+        tab.guess(12.8)
+        tab.cut_to_result()
         check_widths(tab, "Looking back")
-        tab.run("document.querySelector('.sheet footer button').click()")
+        tab.move_on()
     check_widths(tab, "Another day")
     tab.click("Another day")
-    tab.click("Scatter all over")
-    tab.click("Threads")
-    tab.run("document.querySelector('.threads button').click()")
+    tab.scatter()
+    tab.choose_skein()
     check_widths(tab, "Keep playing")
     tab.click("Leave")
 
 
 def check_dialogs(tab):
     tab.visit("/?kind=skein&thread=2")
-    tab.click("Scatter all over")
-    guess(tab, 0.1)
+    tab.scatter()
+    tab.guess(0.1)
     for window in itertools.product([320, 375, 568, 844, 1366], HEIGHTS):
-        resize(tab, *window)
+        tab.resize(*window)
         for opener, closer in DIALOGS + [("Cut the ribbon", "Measure again")]:
             tab.click(opener)
             tab.expect("!!document.querySelector('dialog[open] h2')", True)
@@ -123,21 +108,18 @@ def check_endings(tab):
     windows = itertools.product([320, 568, 895, 896, 1119, 1120, 1366], [300, 400, 568])
     ways = itertools.product(["kind=skein&thread", "day"], ["start", "center", "end"], [0.1, 12.8])
     for number, (window, (link, edge, meters)) in enumerate(zip(windows, itertools.cycle(ways))):
-        resize(tab, *window)
+        tab.resize(*window)
         tab.visit(f"/?{link}={100 + number}")
-        tab.click("Scatter all over")
-        guess(tab, meters)
-        tab.run(f"{BUTTON.format('Cut the ribbon')}.scrollIntoView({{block: '{edge}'}})")
-        tab.run(f"{BUTTON.format('Cut the ribbon')}.focus()")
-        tab.click("Cut the ribbon")
-        tab.settle()
-        if tab.run("!!document.querySelector('dialog')"):
-            tab.click("Cut anyway")
+        tab.scatter()
+        tab.guess(meters)
+        tab.run(f"{button('Cut the ribbon')}.scrollIntoView({{block: '{edge}'}})")
+        tab.run(f"{button('Cut the ribbon')}.focus()")
+        tab.cut_even_if_asked()
         for showing in ["The thread unwinds", "Looking back"]:
             tab.expect(f"document.body.innerText.includes('{showing}')", True)
             tab.settle()
             note(tab, tab.run(HIDDEN_PICTURE))
-            tab.run(f"{BUTTON.format('Skip to the result')}?.click()")
+            tab.click_if_shown("Skip to the result")
 
 
 for text_size in [16, 20]:

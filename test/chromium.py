@@ -14,8 +14,15 @@ import threading
 import time
 
 CHROMIUM = os.environ.get("CHROME_PATH") or shutil.which("chromium")
-BUTTON = """[...document.querySelectorAll('button')]
-    .find(it => (it.ariaLabel ?? it.innerText.trim()) == '{}')"""
+
+# The middles of two patches, as shares of the picture's width and height.
+B2, D2 = (245 / 820, 222 / 720), (465 / 820, 222 / 720)
+
+
+def button(label):
+    """Code that gives the button with this label, if the page has one."""
+    return f"""[...document.querySelectorAll('button')]
+        .find(it => (it.ariaLabel ?? it.innerText.trim()) == {json.dumps(label)})"""
 
 
 class Files(http.server.SimpleHTTPRequestHandler):
@@ -67,9 +74,24 @@ class Tab:
     def visit(self, address):
         self.leave_by(f"location.href = '{self.site}{address}'")
 
+    def resize(self, width, height):
+        self.call("Emulation.setDeviceMetricsOverride",
+                  width=width, height=height, deviceScaleFactor=1, mobile=False)
+        self.expect("[innerWidth, innerHeight]", [width, height])
+
+    def has_button(self, label):
+        return self.run(f"!!{button(label)}")
+
     def click(self, label):
-        self.expect(f"{BUTTON.format(label)}.disabled", False)
-        self.run(f"{BUTTON.format(label)}.click()")
+        self.click_element(button(label))
+
+    def click_element(self, code):
+        """Waits until the button that this code gives can be pressed, and clicks it by script."""
+        self.expect(f"{code}.disabled", False)
+        self.run(f"{code}.click()")
+
+    def click_if_shown(self, label):
+        self.run(f"{button(label)}?.click()")
 
     def slide(self, label, value):
         slider = f"document.querySelector('[aria-label=\"{label}\"]')"
@@ -78,15 +100,36 @@ class Tab:
             {slider}.value = {value};
             {slider}.dispatchEvent(new Event('input', {{bubbles: true}}))""")
 
+
+class GameTab(Tab):
+    """The steps of the game that the scripts share."""
+
+    def scatter(self, times=1):
+        for _ in range(times):
+            self.click("Scatter all over")
+
+    def guess(self, meters, grain=144, knot=None):
+        """Makes a guess, and doesn't cut. With no `knot`, it nudges the pin from wherever it is."""
+        self.expect(f"!!({button('Make your guess')} ?? {button('Cut the ribbon')})", True)
+        self.click_if_shown("Make your guess")
+        self.pull_ribbon(meters)
+        self.slide("Angle of the grain", grain)
+        if knot:
+            self.pin_by_mouse(knot)
+        else:
+            self.nudge_pin_by_key()
+
     def pull_ribbon(self, meters):
         self.slide("Length of the ribbon", round(meters * 10_000))
         self.expect("document.querySelector('#ribbon').innerText", f"{meters} m")
 
-    def pin(self):
+    def nudge_pin_by_key(self):
+        """Moves the pin 1 cm to the left. If there's none yet, it starts from the cloth's middle."""
         self.run("document.querySelector('canvas').focus()")
         self.call("Input.dispatchKeyEvent", type="keyDown", key="ArrowLeft")
 
-    def pin_at(self, shares):
+    def pin_by_mouse(self, shares):
+        """Scrolls to the picture, and clicks at these shares of its width and height."""
         left, top, width, height = self.run("""
             document.querySelector('canvas').scrollIntoView();
             (it => [it.x, it.y, it.width, it.height])
@@ -94,6 +137,24 @@ class Tab:
         for kind in ["mousePressed", "mouseReleased"]:
             self.call("Input.dispatchMouseEvent", type=kind, button="left", clickCount=1,
                       x=left + shares[0] * width, y=top + shares[1] * height)
+
+    def cut_even_if_asked(self):
+        self.click("Cut the ribbon")
+        self.settle()
+        self.click_if_shown("Cut anyway")
+
+    def cut_to_result(self):
+        """Cuts a ribbon that brings no question, and skips the unwinding."""
+        self.click("Cut the ribbon")
+        self.click("Skip to the result")
+
+    def move_on(self):
+        """Goes on from one of a day's results."""
+        self.click_element("document.querySelector('.results + section footer button')")
+
+    def choose_skein(self):
+        self.click("Threads")
+        self.click_element("document.querySelector('.threads button')")
 
 
 @contextlib.contextmanager
@@ -119,7 +180,7 @@ def open_tab(seconds):
         browser = subprocess.Popen(command, stdin=its, stderr=subprocess.DEVNULL)
         its.close()
         try:
-            yield Tab(ours, f"http://127.0.0.1:{server.server_port}")
+            yield GameTab(ours, f"http://127.0.0.1:{server.server_port}")
         finally:
             browser.terminate()
             browser.wait()

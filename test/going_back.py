@@ -5,11 +5,9 @@ no question about a ribbon that has since changed.
 A browser may wake an earlier page just as it was left. Stet's page tests always load it afresh, so
 this drives Chromium itself, on the built site.
 """
-from chromium import BUTTON, open_tab
+from chromium import D2, button, open_tab
 
-SCATTER = BUTTON.format("Scatter all over")
 QUESTION = "document.querySelector('dialog h2')?.innerText ?? ''"
-D2 = (465 / 820, 222 / 720)  # The patch's middle, as shares of the picture's width and height.
 HANDFULS = "document.querySelector('#handfuls').innerText"
 
 
@@ -17,35 +15,35 @@ def expect_left(tab, handfuls):
     tab.expect(HANDFULS, f"{handfuls} handfuls left in the day.")
 
 
-def scatter(tab, leaving):
-    tab.click("Scatter all over")
+def scatter_in_day(tab, leaving):
+    tab.scatter()
     expect_left(tab, leaving)
 
 
 def check_day(tab):
     tab.visit("/?day=2")
-    scatter(tab, leaving=29)
+    scatter_in_day(tab, leaving=29)
     tab.run("window.isFirstPage = true")
 
     tab.visit("/?kind=combed&thread=9")
     tab.visit("/?day=2")
-    scatter(tab, leaving=28)
-    scatter(tab, leaving=27)
+    scatter_in_day(tab, leaving=28)
+    scatter_in_day(tab, leaving=27)
 
     tab.run("history.go(-2)")
     tab.expect("window.isFirstPage", True)
     expect_left(tab, 27)
 
     # A throw is saved even if the page is reloaded before it can be drawn.
-    tab.run(f"{SCATTER}.click(); location.reload()")
+    tab.run(f"{button('Scatter all over')}.click(); location.reload()")
     tab.expect("window.isFirstPage", None)
     expect_left(tab, 26)
 
 
 def check_question(tab):
-    tab.click("Make your guess")
-    tab.pull_ribbon(1.6)
-    tab.pin()
+    tab.visit("/?day=2")
+    tab.scatter(4)
+    tab.guess(1.6)
     tab.click("Cut the ribbon")
     tab.expect(QUESTION, "That ribbon looks too short. Cut it anyway?")
     tab.run("window.isAskingPage = true")
@@ -71,12 +69,10 @@ def expect_round(tab, needles, handfuls, length):
 
 def go_back_to_round(tab):
     tab.visit("/?kind=skein&thread=2")
-    for _ in range(2):
-        tab.click("Scatter all over")
+    tab.scatter(2)
     tab.run("window.isFirstPage = true")
     tab.visit("/")
-    for _ in range(6):
-        tab.click("Scatter all over")
+    tab.scatter(6)
     tab.run("history.back()")
     tab.expect("window.isFirstPage", True)
     expect_round(tab, 96, 4, "17.8 m")
@@ -92,21 +88,17 @@ def check_round_and_reload(tab):
 
 def check_round_and_forward(tab):
     go_back_to_round(tab)
-    tab.click("Scatter all over")
+    tab.scatter()
     tab.run("history.forward()")
     tab.expect("location.search", "")
     expect_round(tab, 108, 3, "16.6 m")
 
-    tab.click("Make your guess")
-    tab.pull_ribbon(15.9)
-    tab.slide("Angle of the grain", 144)
-    tab.pin_at(D2)
+    tab.guess(15.9, grain=144, knot=D2)
     tab.run("history.back()")
     tab.expect("window.isFirstPage", True)
     tab.expect("[...document.querySelectorAll('.guesses dd')].map(it => it.innerText.trim())",
                ["15.9 m", "144°", "Pinned in D2"])
-    tab.click("Cut the ribbon")
-    tab.click("Skip to the result")
+    tab.cut_to_result()
     tab.expect("document.querySelector('#score').innerText", "90 of 100")
     tab.click("Threads")
     tab.expect("document.querySelector('.best').innerText", "Best 90")
@@ -114,7 +106,7 @@ def check_round_and_forward(tab):
 
 def check_day_with_no_link(tab):
     tab.visit("/?day=2")
-    scatter(tab, leaving=29)
+    scatter_in_day(tab, leaving=29)
     tab.visit("/")
     tab.visit("/?day=3")
     for code in ["history.back()", "location.reload()"]:
@@ -124,21 +116,20 @@ def check_day_with_no_link(tab):
 
 def check_round_that_a_day_replaced(tab):
     tab.visit("/?day=2")
-    scatter(tab, leaving=29)
+    scatter_in_day(tab, leaving=29)
     tab.visit("/?kind=combed&thread=9")
-    tab.click("Scatter all over")
+    tab.scatter()
     tab.visit("/")
     tab.expect(HANDFULS, "11 handfuls left")
     tab.visit("/?day=2")
-    scatter(tab, leaving=28)
+    scatter_in_day(tab, leaving=28)
     for code in ["history.back()", "location.reload()"]:
         tab.leave_by(code)
         expect_left(tab, 28)
 
 
-# Each list has a browser of its own.
-for checks in [[check_day, check_question], [check_round_and_reload], [check_round_and_forward],
-               [check_day_with_no_link], [check_round_that_a_day_replaced]]:
+# Each check has a browser of its own, with nothing saved.
+for check in [check_day, check_question, check_round_and_reload, check_round_and_forward,
+              check_day_with_no_link, check_round_that_a_day_replaced]:
     with open_tab(seconds=180) as tab:
-        for check in checks:
-            check(tab)
+        check(tab)

@@ -7,7 +7,7 @@ A browser may wake an earlier page just as it was left, so this drives Chromium 
 import random
 import sys
 
-from chromium import BUTTON, open_tab
+from chromium import open_tab
 
 LINKS = ["/", "/", "/?kind=skein&thread=2", "/?kind=corner&thread=7", "/?day=2", "/?day=3"]
 
@@ -33,9 +33,6 @@ class Walk:
         if shown != wanted:
             sys.exit(f"After {', '.join(self.steps)}, the page shows\n{shown}\nand not\n{wanted}")
 
-    def can_click(self, label):
-        return self.tab.run(f"!!{BUTTON.format(label)}")
-
     def travel(self, step):
         before = self.look()
         history = self.tab.call("Page.getNavigationHistory")
@@ -58,29 +55,26 @@ class Walk:
     def move(self, step):
         tab, before = self.tab, self.look()
         if step == "choose" and not before["is_day"]:
-            tab.click("Threads")
-            tab.run("document.querySelector('.threads button').click()")
+            tab.choose_skein()
             self.round = None
-        elif not self.can_click("Scatter more") and not self.can_click("Scatter all over"):
+        elif not tab.has_button("Scatter more") and not tab.has_button("Scatter all over"):
             return
         elif step == "guess":
-            self.guess()
+            tab.guess(self.some_length())
         elif step == "cut":
-            self.guess()
-            tab.click("Cut the ribbon")
-            tab.settle()
-            tab.run(f"{BUTTON.format('Cut anyway')}?.click()")
+            tab.guess(self.some_length())
+            tab.cut_even_if_asked()
             tab.click("Skip to the result")
             if before["is_day"]:
-                tab.run("document.querySelector('.sheet footer button').click()")
+                tab.move_on()
             self.round = None
-        elif self.can_click("Scatter more"):
+        elif tab.has_button("Scatter more"):
             tab.click("Scatter more")
         elif step == "aim":
             tab.click("One way")
             tab.slide("Angle of the needles", 15 * self.dice.randrange(12))
         else:
-            tab.click("Scatter all over")
+            tab.scatter()
             self.round = None
 
         shown = self.look()
@@ -89,11 +83,8 @@ class Walk:
         elif shown["has_needles"]:
             self.round = shown
 
-    def guess(self):
-        if self.can_click("Make your guess"):
-            self.tab.click("Make your guess")
-        self.tab.pull_ribbon(self.dice.randrange(100, 200) / 10)
-        self.tab.pin()
+    def some_length(self):
+        return self.dice.randrange(100, 200) / 10
 
     def take_step(self):
         travels = LINKS + ["back"] * 6 + ["forward"] * 4 + ["reload"] * 3
