@@ -61,6 +61,9 @@ class Tab:
                 sys.exit(f"{code} is {found!r}, and should be {wanted!r}.")
             time.sleep(0.1)
 
+    def expect_text(self, selector, wanted):
+        self.expect(f"document.querySelector('{selector}').innerText", wanted)
+
     def settle(self):
         """Waits until the page has been drawn, and has scrolled if it was going to."""
         self.call("Runtime.evaluate", awaitPromise=True, expression="""
@@ -121,10 +124,10 @@ class GameTab(Tab):
 
     def pull_ribbon(self, meters):
         self.slide("Length of the ribbon", round(meters * 10_000))
-        self.expect("document.querySelector('#ribbon').innerText", f"{meters} m")
+        self.expect_text("#ribbon", f"{meters} m")
 
     def nudge_pin_by_key(self):
-        """Moves the pin 1 cm to the left. If there's none yet, it starts from the cloth's middle."""
+        """Moves the pin 1 cm to the left. A first pin starts from the cloth's middle."""
         self.run("document.querySelector('canvas').focus()")
         self.call("Input.dispatchKeyEvent", type="keyDown", key="ArrowLeft")
 

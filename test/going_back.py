@@ -8,11 +8,10 @@ this drives Chromium itself, on the built site.
 from chromium import D2, button, open_tab
 
 QUESTION = "document.querySelector('dialog h2')?.innerText ?? ''"
-HANDFULS = "document.querySelector('#handfuls').innerText"
 
 
 def expect_left(tab, handfuls):
-    tab.expect(HANDFULS, f"{handfuls} handfuls left in the day.")
+    tab.expect_text("#handfuls", f"{handfuls} handfuls left in the day.")
 
 
 def scatter_in_day(tab, leaving):
@@ -59,7 +58,7 @@ def check_question(tab):
 
 
 def expect_round(tab, needles, handfuls, length):
-    tab.expect(HANDFULS, f"{handfuls} handfuls left")
+    tab.expect_text("#handfuls", f"{handfuls} handfuls left")
     tab.expect("document.querySelector('#length .figure').innerText.split(' ±')[0]", length)
     tab.click("Ledger")
     tab.expect("""[...document.querySelectorAll('.ledger td.counts')]
@@ -99,9 +98,29 @@ def check_round_and_forward(tab):
     tab.expect("[...document.querySelectorAll('.guesses dd')].map(it => it.innerText.trim())",
                ["15.9 m", "144°", "Pinned in D2"])
     tab.cut_to_result()
-    tab.expect("document.querySelector('#score').innerText", "90 of 100")
+    tab.expect_text("#score", "90 of 100")
     tab.click("Threads")
-    tab.expect("document.querySelector('.best').innerText", "Best 90")
+    tab.expect_text(".best", "Best 90")
+
+
+def check_round_cut_by_another_link(tab):
+    tab.resize(1280, 800)
+    tab.visit("/?kind=skein&thread=2")
+    tab.scatter(2)
+    tab.run("window.isFirstPage = true")
+    tab.visit("/")
+    tab.guess(15.9, grain=144, knot=D2)
+    tab.cut_to_result()
+    tab.expect_text("#score", "90 of 100")
+
+    tab.run("history.back()")
+    tab.expect("window.isFirstPage", True)
+    expect_round(tab, 0, 12, "Unknown")
+    tab.expect_text(".label h2", "Loose skein")
+    tab.expect_text(".seen",
+                    "You've seen this thread before, so this round doesn't count toward your best.")
+    tab.click("Threads")
+    tab.expect_text(".best", "Best 90")
 
 
 def check_day_with_no_link(tab):
@@ -120,7 +139,7 @@ def check_round_that_a_day_replaced(tab):
     tab.visit("/?kind=combed&thread=9")
     tab.scatter()
     tab.visit("/")
-    tab.expect(HANDFULS, "11 handfuls left")
+    tab.expect_text("#handfuls", "11 handfuls left")
     tab.visit("/?day=2")
     scatter_in_day(tab, leaving=28)
     for code in ["history.back()", "location.reload()"]:
@@ -130,6 +149,7 @@ def check_round_that_a_day_replaced(tab):
 
 # Each check has a browser of its own, with nothing saved.
 for check in [check_day, check_question, check_round_and_reload, check_round_and_forward,
-              check_day_with_no_link, check_round_that_a_day_replaced]:
+              check_round_cut_by_another_link, check_day_with_no_link,
+              check_round_that_a_day_replaced]:
     with open_tab(seconds=180) as tab:
         check(tab)
