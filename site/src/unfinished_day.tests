@@ -1,8 +1,9 @@
 import random
 import test_tabs { BrowserTab, css, open_blank_tab }
+import ./drawing/layout { Place }
 import ./playing {
-  best_scores, choose, cut_poorly, cut_well, needle_count, open_game, pin, scatter_all_over,
-  text_of,
+  best_scores, canvas, choose, cut_poorly, cut_well, draft, middle_of, needle_count, on_screen,
+  open_game, pin, scatter_all_over, see_result, set_guess, tape_x, text_of,
 }
 import ./playing_days {
   at_start, card, good_card, hurry_through, move_on, open_day, play_well, standing,
@@ -179,4 +180,19 @@ test "a round, a day and a best score that an earlier page saved all open as the
   expect text_of(tab, "#place, #points, #handfuls, .seen")
     == "Thread 2 of 6 | 90 points so far | 23 handfuls left in the day."
   expect best_scores(tab)[0] == "Best 90"
+}
+
+test "a finger that's still on the picture at the cut makes no guess at the next thread" {
+  set_time_limit(2m)
+  tab = open_day()
+  set_guess(tab, 159, 144, "D2")
+  resting = on_screen(tab, each(Place { x: tape_x(15.9), y: 654.0 }, middle_of("D2")))
+  tab.finger_down(canvas, resting.x, resting.y)
+  tab.press_in("Cut the ribbon", "enter")
+  tab.finger_move(canvas, resting.x - 100.0, resting.y)
+  tab.finger_up()
+  expect see_result(tab) == 90
+  move_on(tab)
+  tab.click("Make your guess")
+  expect draft(tab) == "0.0 m, 90°, Click the cloth to pin it."
 }
