@@ -2,7 +2,6 @@
 import ./best
 import ./drawing/needles
 import ./drawing/timeline
-import ./link
 import ./rules/angle { Angle }
 import ./rules/cloth { Block }
 import ./rules/day { Day }
@@ -10,29 +9,29 @@ import ./rules/draft { Draft }
 import ./rules/geometry { Point }
 import ./rules/handful { Fall }
 import ./rules/outcome { Outcome }
-import ./rules/puzzle { Kind, Number, Puzzle }
+import ./rules/puzzle { Kind }
 import ./rules/round { Ribbon, Round }
 import ./rules/survey { Survey }
 import ./sound
 import ./stopwatch
 import ./unfinished { Progress, Throw }
 
-var opening = progress_at_opening()
+live keeper = unfinished.keeper(on.outside_change: catch_up())
 
-pub var round = replayed(@opening)
-var throws = @opening.throws
-pub var day = @opening.day
+// What a reload should bring back. From a cut on, that's the round which comes after it.
+var progress = @keeper.reopen()
+
+pub var round = replayed(@progress)
+pub live day = @progress.day
+pub live draft = @progress.draft
 pub live survey = Survey.of(@round.readings)
 pub live outcome = Outcome.of(@round)
 
 pub type Stage = scattering | guessing | uncovered
 
-var wants_to_guess = @opening.wants_to_guess
-pub var draft = @opening.draft
-
 pub live stage: Stage = if @round.guess is not none {
   :uncovered
-} else if @wants_to_guess or not @round.can_scatter() {
+} else if @progress.wants_to_guess or not @round.can_scatter() {
   :guessing
 } else {
   :scattering
@@ -56,130 +55,87 @@ pub live is_repeat = if @stage == :uncovered {
   best.has_seen(@round.puzzle)
 }
 
-pub var is_one_way = @opening.is_one_way
-pub var needle_angle: Angle = @opening.needle_angle
+pub live is_one_way = @progress.is_one_way
+pub live needle_angle: Angle = @progress.needle_angle
 pub live fall: Fall = if @is_one_way { :one_way(@needle_angle) } else { :any_way }
 
 pub live throwing = stopwatch.stopwatch(needles.throw_time)
 pub live ending = stopwatch.stopwatch(timeline.ending_time)
 
-pub fn set_one_way(is_on: Bool) { @is_one_way = is_on }
-pub fn set_needle_angle(chosen: Angle) { @needle_angle = chosen }
+pub fn set_one_way(is_on: Bool) { @progress.is_one_way = is_on }
+pub fn set_needle_angle(chosen: Angle) { @progress.needle_angle = chosen }
 
 pub fn scatter(block: Block) {
   if not @round.scatter(block, @fall) { return }
-  @throws.push(Throw { block, fall: @fall })
-  if @day is not none { unfinished.forget_round() }
+  @progress.throws.push(Throw { block, fall: @fall })
+  @keeper.note_throw(@progress)
   @throwing.start()
   sound.play_handful(@round.last_handful())
 }
 
-pub fn start_guessing() { @wants_to_guess = true }
-pub fn resume_scattering() { @wants_to_guess = false }
+pub fn start_guessing() { @progress.wants_to_guess = true }
+pub fn resume_scattering() { @progress.wants_to_guess = false }
 
-pub fn pull_ribbon(length: Ribbon) { @draft.ribbon = length }
-pub fn set_grain(grain: Angle) { @draft.grain = grain }
-pub fn pin_knot(point: Point) { @draft.knot = point }
+pub fn pull_ribbon(length: Ribbon) { redraft(Draft { ..@draft, ribbon: length }) }
+pub fn set_grain(grain: Angle) { redraft(Draft { ..@draft, grain }) }
+pub fn pin_knot(point: Point) { redraft(Draft { ..@draft, knot: point }) }
+
+// A finger can still be on the picture after the cut, and mustn't guess at the next round.
+fn redraft(next: Draft) {
+  if @stage != :uncovered { @progress.draft = next }
+}
 
 pub fn cut() {
   guess = @draft.finished() else return
   if not @round.cut(guess) { return }
-  unfinished.forget_round()
   @ending.start()
   sound.play_snip()
-  if @outcome is some(outcome) { record(@round, outcome.score()) }
+  if @outcome is some(outcome) {
+    today = record(@round, outcome.score())
+    @progress = @keeper.go_past_cut(@progress, today)
+  }
 }
 
-fn record(played: Round, points: Int) {
+// Gives the day, if there is one, with this cut in it.
+fn record(played: Round, points: Int) -> Day? {
   var today = @day else {
     @was_first_cut = best.record(played.puzzle, points)
-    return
+    return none
   }
 
   best.note_seen(edit today)
   was_first = best.record(played.puzzle, points)
   if not today.record(played, was_first) { panic("this isn't the day's round") }
   if today.is_finished() { best.record_day(today) }
-  (@day, @was_first_cut) = (today, was_first)
+  @was_first_cut = was_first
+  today
 }
 
 pub fn skip_ending() { @ending.finish() }
 
-fn fresh_number() -> Number { 1 + Random.below(puzzle.highest_number) }
-
-fn fresh_puzzle(kind: Kind) -> Puzzle { Puzzle { kind, number: fresh_number() } }
-
-pub fn start(kind: Kind) {
-  link.forget()
-  unfinished.leave(@day?.number)
-  lay(Progress { puzzle: fresh_puzzle(kind) })
-}
-
-pub fn start_day() {
-  number = fresh_number()
-  link.show_day(number)
-  unfinished.leave(@day?.number)
-  lay(unfinished.day_progress(number))
-}
+pub fn start(kind: Kind) { lay(@keeper.leave_for_thread(@progress, kind)) }
+pub fn start_day() { lay(@keeper.leave_for_day(@progress)) }
 
 // Goes on from one of a day's results, to where a reload would.
 pub fn move_on() {
   if @stage == :uncovered and @day is not none { lay(@progress) }
 }
 
-// Back can wake a page just as it was left, though its tab has since been played in by another
-// link. It then shows what a reload would, or else its next move would be saved over that play.
-pub fn catch_up() {
-  if @day is some(today) and link.linked_day() is none { link.show_day(today.number) }
-  has_round_at_stake = @is_under_way or unfinished.progress(@round.puzzle) is not none
-  if @day is none and not has_round_at_stake { return }
-
-  kept = progress_at_opening()
-  if kept == @progress { return }
-  (@is_one_way, @needle_angle) = (kept.is_one_way, kept.needle_angle)
-  lay(kept)
+fn catch_up() {
+  if @keeper.reopen_if_stale(@progress) is some(kept) { lay(kept) }
 }
 
-// The needles go on falling the way that was last chosen.
 fn lay(take next: Progress) {
-  (@round, @day) = (replayed(next), next.day)
-  (@throws, @draft, @wants_to_guess) = (next.throws, next.draft, next.wants_to_guess)
+  @round = replayed(next)
+  @progress = next
   @throwing.finish()
   @ending.finish()
 }
 
-// What a reload should bring back. Once a day's thread is cut, that's its next one.
-live progress = {
-  settings = Progress {
-    puzzle: @day?.thread() else @round.puzzle,
-    day: @day,
-    is_one_way: @is_one_way,
-    needle_angle: @needle_angle,
-  }
-
-  if @stage == :uncovered {
-    settings
-  } else {
-    Progress { ..settings, throws: @throws, draft: @draft, wants_to_guess: @wants_to_guess }
-  }
-}
-
 task keep_progress {
-  run while @is_under_way or @day is not none
   restart on @progress
 
-  unfinished.keep(@progress)
-}
-
-fn progress_at_opening() -> Progress {
-  if link.linked_day() is some(number) { return unfinished.day_progress(number) }
-  linked = link.linked_puzzle()
-  if unfinished.progress(linked) is some(kept) { return kept }
-  if linked is none and unfinished.latest_day() is some(number) {
-    return unfinished.day_progress(number)
-  }
-
-  Progress { puzzle: linked else fresh_puzzle(:skein) }
+  @keeper.keep(@progress)
 }
 
 // Saved text can be edited, and a round refuses any throws beyond its handfuls.
