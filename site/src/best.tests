@@ -9,6 +9,29 @@ import ./rules/puzzle { Kind, Puzzle }
 
 with test_tabs
 
+test "the best score is kept through a reload, and a worse one doesn't replace it" {
+  tab = open_game()
+  guess(tab, 140, 170, "C3")
+  tab.visit("/?kind=skein&thread=2")
+  cut_poorly(tab)
+  expect best_scores(tab) == ["Best 47"] + List<Text>.filled(6, "Not tried")
+  tab.visit("/?kind=skein&thread=3")
+  guess(tab, 106, 162, "A1")
+  expect best_scores(tab)[0] == "Best 75"
+}
+
+test "rounds that overlap in three tabs keep the best score of each kind" {
+  set_time_limit(2m)
+  (better, worse, other_kind) = (open_game(), open_game(number: 2), open_game(kind: :combed))
+  guess(better, 157, 170, "C3")
+  guess(other_kind, 140, 170, "C3")
+  cut_poorly(worse)
+  points = see_result(other_kind)
+  for tab in [better, worse, other_kind] {
+    expect best_scores(tab)[..3] == ["Best 65", "Best {points}", "Not tried"]
+  }
+}
+
 test "a second cut of a thread is scored but doesn't count, and other threads still do" {
   set_time_limit(2m)
   tab = open_game(number: 2)

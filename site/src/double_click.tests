@@ -2,8 +2,8 @@ import test_tabs { BoundingBox, BrowserTab, css, wait }
 import ./drawing/layout { Place }
 import ./playing {
   canvas, choose, cut_poorly, draft, drag_across, guess, list_entry, middle_of, open_game,
-  open_phone, outwait_double_click, pin, point, scatter_all_over, see_result, set_guess, text_of,
-  throw,
+  open_phone, open_skein, outwait_double_click, pin, point, press_cut, question, scatter_all_over,
+  see_result, set_guess, text_of, throw, too_short,
 }
 import ./playing_days { at_start, open_day, standing }
 import ./rules/puzzle { Kind }
@@ -139,6 +139,56 @@ test "a double click on a list entry that lies under Leave doesn't leave the day
   tab.point_at(css(".threads"), leave.x + 10.0 - list.x, leave.y + 10.0 - list.y)
   tab.double_click(css(".threads"))
   expect tab.is_visible("Leave this day?")
+}
+
+test "a double click on Cut the ribbon leaves the question showing" {
+  set_time_limit(2m)
+  tab = open_skein()
+  set_guess(tab, 16, 144, "D2")
+  tab.resize(each(1280, 375), 800)
+  tab.double_click("Cut the ribbon")
+  outwait_double_click()
+  expect question(tab) == too_short and tab.is_focused("Measure again")
+  expect not tab.overflows_horizontally(css("html"))
+}
+
+test "the second of two clicks or taps doesn't answer, even where an answer comes up under it" {
+  set_time_limit(2m)
+  (answer, is_touch) = (each("Measure again", "Cut anyway"), each(false, true))
+  tab = open_skein()
+  press_cut(tab, 16, 144, "D2")
+  tab.resize(375, 400)
+  under = tab.bounding_box(answer)
+  tab.click("Measure again")
+  tab.scroll_by(css("html"), 0.0, tab.bounding_box("Cut the ribbon").y - under.y)
+  outwait_double_click()
+
+  button = tab.bounding_box("Cut the ribbon")
+  (x, y) = (under.x + 10.0 - button.x, under.y + 10.0 - button.y)
+  expect 0.0 < x < button.width and 0.0 < y < button.height
+  if is_touch {
+    tab.finger_down("Cut the ribbon", x, y)
+    tab.finger_up()
+    tab.finger_down(answer, 10.0, 10.0)
+    tab.finger_up()
+  } else {
+    tab.point_at("Cut the ribbon", x, y)
+    tab.double_click("Cut the ribbon")
+  }
+
+  outwait_double_click()
+  expect question(tab) == too_short
+  tab.tap(answer)
+  expect question(tab) == ""
+}
+
+test "a double click on Measure again doesn't move the pin that lies under it" {
+  set_time_limit(2m)
+  tab = open_skein()
+  press_cut(tab, 16, 144, "D2")
+  outwait_double_click()
+  tab.double_click("Measure again")
+  expect question(tab) == "" and draft(tab) == "1.6 m, 144°, Pinned in D2"
 }
 
 const page = css("html")

@@ -62,7 +62,7 @@ fn reach(tab: BrowserTab, target: Str, key: Str) {
   panic("{key} didn't reach {target}")
 }
 
-test "a whole day can be played keys alone" {
+test "a whole day can be played by keys alone" {
   set_time_limit(3m)
   tab = open_game()
   reach(tab, "Threads", "tab")

@@ -10,6 +10,13 @@ pub fn open_game(kind: Kind = :skein, number: Int = 1, browser: Str = "tab") -> 
   open_at("/?kind={kind.name}&thread={number}", browser: browser)
 }
 
+// Loose skein No. 2 after all of its throws, when the notebook says 15.7 m.
+pub fn open_skein() -> BrowserTab {
+  tab = open_game(number: 2)
+  scatter_all_over(tab, 12)
+  tab
+}
+
 pub fn open_at(address: Str, browser: Str = "tab") -> BrowserTab {
   tab = open_tab(address, browser: browser)
   tab.resize(1280, 800)
@@ -92,12 +99,23 @@ pub fn set_guess(tab: BrowserTab, ribbon: Int, grain: Int, knot: Str) {
   tab.type("Angle of the grain", "{grain}")
 }
 
-// Makes that guess and cuts, for a ribbon that brings no question.
-pub fn guess(tab: BrowserTab, ribbon: Int, grain: Int, knot: Str) {
+// Makes that guess and asks to cut, which may bring a question.
+pub fn press_cut(tab: BrowserTab, ribbon: Int, grain: Int, knot: Str) {
   set_guess(tab, ribbon, grain, knot)
   tab.click("Cut the ribbon")
+}
+
+// The same, for a ribbon that brings no question.
+pub fn guess(tab: BrowserTab, ribbon: Int, grain: Int, knot: Str) {
+  press_cut(tab, ribbon, grain, knot)
   expect tab.count(css(".guesses")) == 0
 }
+
+pub const too_short = "That ribbon looks too short. Cut it anyway?"
+pub const too_long = "That ribbon looks too long. Cut it anyway?"
+
+// This is empty if nothing is being asked.
+pub fn question(tab: BrowserTab) -> Text { text_of(tab, "dialog h2") }
 
 // A good guess at thread No. 2 of each kind.
 table good_guess(kind: Kind) -> (Int, Int, Str) {

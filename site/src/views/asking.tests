@@ -3,30 +3,12 @@ import test_tabs { BrowserTab, css }
 import ../drawing/layout { Place }
 import ../playing {
   best_scores, canvas, cut_poorly, draft, guess, has_no_warning, needle_count, notebook_length,
-  on_screen, open_game, outwait_double_click, scatter_all_over, see_result, set_guess, tape_x,
-  text_of, warns_of_seen_thread,
+  on_screen, open_game, open_skein, press_cut, question, scatter_all_over, see_result, set_guess,
+  tape_x, text_of, too_long, too_short, warns_of_seen_thread,
 }
 import ../playing_days { move_on, open_day }
 
 with test_tabs
-
-const too_short = "That ribbon looks too short. Cut it anyway?"
-const too_long = "That ribbon looks too long. Cut it anyway?"
-
-// This is empty if nothing is being asked.
-fn question(tab: BrowserTab) -> Text { text_of(tab, "dialog h2") }
-
-// Loose skein No. 2 after all of its throws, when the notebook says 15.7 m.
-fn open_skein() -> BrowserTab {
-  tab = open_game(number: 2)
-  scatter_all_over(tab, 12)
-  tab
-}
-
-fn press_cut(tab: BrowserTab, ribbon: Int, grain: Int, knot: Str) {
-  set_guess(tab, ribbon, grain, knot)
-  tab.click("Cut the ribbon")
-}
 
 test "a short ribbon brings the question, and Measure again goes back to the guess" {
   set_time_limit(2m)
@@ -146,56 +128,6 @@ test "a thread that another tab cuts while the question shows has been seen" {
   asked.click("Cut anyway")
   expect see_result(asked) == 40 and warns_of_seen_thread(asked)
   expect best_scores(asked)[0] == "Best 14"
-}
-
-test "a double click on Cut the ribbon leaves the question showing" {
-  set_time_limit(2m)
-  tab = open_skein()
-  set_guess(tab, 16, 144, "D2")
-  tab.resize(each(1280, 375), 800)
-  tab.double_click("Cut the ribbon")
-  outwait_double_click()
-  expect question(tab) == too_short and tab.is_focused("Measure again")
-  expect not tab.overflows_horizontally(css("html"))
-}
-
-test "the second of two clicks or taps doesn't answer, even where an answer comes up under it" {
-  set_time_limit(2m)
-  (answer, is_touch) = (each("Measure again", "Cut anyway"), each(false, true))
-  tab = open_skein()
-  press_cut(tab, 16, 144, "D2")
-  tab.resize(375, 400)
-  under = tab.bounding_box(answer)
-  tab.click("Measure again")
-  tab.scroll_by(css("html"), 0.0, tab.bounding_box("Cut the ribbon").y - under.y)
-  outwait_double_click()
-
-  button = tab.bounding_box("Cut the ribbon")
-  (x, y) = (under.x + 10.0 - button.x, under.y + 10.0 - button.y)
-  expect 0.0 < x < button.width and 0.0 < y < button.height
-  if is_touch {
-    tab.finger_down("Cut the ribbon", x, y)
-    tab.finger_up()
-    tab.finger_down(answer, 10.0, 10.0)
-    tab.finger_up()
-  } else {
-    tab.point_at("Cut the ribbon", x, y)
-    tab.double_click("Cut the ribbon")
-  }
-
-  outwait_double_click()
-  expect question(tab) == too_short
-  tab.tap(answer)
-  expect question(tab) == ""
-}
-
-test "a double click on Measure again doesn't move the pin that lies under it" {
-  set_time_limit(2m)
-  tab = open_skein()
-  press_cut(tab, 16, 144, "D2")
-  outwait_double_click()
-  tab.double_click("Measure again")
-  expect question(tab) == "" and draft(tab) == "1.6 m, 144°, Pinned in D2"
 }
 
 test "a finger that's still on the ribbon can't pull it while the question shows" {

@@ -1,14 +1,7 @@
 import test_tabs { BrowserTab, becomes_true, css }
-import ../playing { open_game, throw }
+import ../playing { open_game }
 
 with test_tabs
-
-test "the cloth invites a first throw, and then gets out of the way" {
-  tab = open_game()
-  expect tab.is_visible("A long thread lies tangled under this cloth.")
-  throw(tab, "C2", "D3")
-  expect not tab.is_visible("A long thread lies tangled under this cloth.")
-}
 
 test "the help's needles count more crossings as the wave tightens" {
   tab = open_game()

@@ -1,7 +1,8 @@
 import test_tabs { BrowserTab, TestColor, css, wait }
 import ../drawing/layout { Place }
 import ../playing {
-  color, drag_across, guess, open_game, scatter_all_over, set_guess, tape_x, text_of, throw,
+  color, drag_across, guess, open_game, press_cut, question, scatter_all_over, tape_x, text_of,
+  throw, too_long,
 }
 import ../rules/helpers { readings_of }
 import ../rules/puzzle { Puzzle }
@@ -163,9 +164,8 @@ test "needles along the grain question a good ribbon, and looking back says why"
   tab.type("Angle of the needles", "30")
   scatter_all_over(tab, 4)
   expect text_of(tab, "#length .figure") == "3.6 m ± 1.1 m"
-  set_guess(tab, 149, 25, "A1")
-  tab.click("Cut the ribbon")
-  expect text_of(tab, "dialog h2") == "That ribbon looks too long. Cut it anyway?"
+  press_cut(tab, 149, 25, "A1")
+  expect question(tab) == too_long
   tab.click("Cut anyway")
   tab.click("Skip to the result")
   expect text_of(tab, ".results h2, #score") == "A tailor's eye | 82 of 100"
