@@ -96,6 +96,12 @@ class Tab:
     def click_if_shown(self, label):
         self.run(f"{button(label)}?.click()")
 
+    def click_by_mouse(self, x, y, count=1):
+        """`count` is 2 if the system takes this for the second half of a double click."""
+        for kind in ["mousePressed", "mouseReleased"]:
+            self.call("Input.dispatchMouseEvent", type=kind, button="left", clickCount=count,
+                      x=x, y=y)
+
     def slide(self, label, value):
         slider = f"document.querySelector('[aria-label=\"{label}\"]')"
         self.expect(f"!!{slider}", True)
@@ -137,9 +143,7 @@ class GameTab(Tab):
             document.querySelector('canvas').scrollIntoView();
             (it => [it.x, it.y, it.width, it.height])
                 (document.querySelector('canvas').getBoundingClientRect())""")
-        for kind in ["mousePressed", "mouseReleased"]:
-            self.call("Input.dispatchMouseEvent", type=kind, button="left", clickCount=1,
-                      x=left + shares[0] * width, y=top + shares[1] * height)
+        self.click_by_mouse(left + shares[0] * width, top + shares[1] * height)
 
     def cut_even_if_asked(self):
         self.click("Cut the ribbon")

@@ -1,7 +1,7 @@
 import test_tabs { BoundingBox, BrowserTab, css, wait }
 import ./drawing/layout { Place }
 import ./playing {
-  canvas, choose, cut_poorly, draft, drag_across, guess, list_entry, middle_of, open_game,
+  canvas, choose, cut_poorly, cut_well, draft, drag_across, guess, list_entry, middle_of, open_game,
   open_phone, open_skein, outwait_double_click, pin, point, press_cut, question, scatter_all_over,
   see_result, set_guess, text_of, throw, too_short,
 }
@@ -371,4 +371,61 @@ test "quick swipes all scroll, even from where a dialog has just been closed" {
     tab.finger_up()
     expect -tab.bounding_box(page).y > scrolled + 50.0
   }
+}
+
+// In the next three, the first press is on no control, or on the canvas, both before and after.
+
+test "a second press that slips onto the tape doesn't pull the ribbon, if a dialog has just gone" {
+  set_time_limit(2m)
+  tab = open_skein()
+  set_guess(tab, 16, 144, "D2")
+  picture = tab.bounding_box(canvas)
+  beside_tape = Place { x: picture.x - 5.0, y: picture.y + picture.height - 50.0 }
+  on_tape = beside_tape + Place { x: 20.0, y: 0.0 }
+  tab.click(each("How it works", "Cut the ribbon"))
+  outwait_double_click()
+
+  // A press outside closes the help, but the question needs Escape.
+  press_at(tab, :mouse, beside_tape)
+  if question(tab) == too_short { tab.press("escape") }
+  press_at(tab, :mouse, on_tape)
+  expect tab.count(css("dialog")) == 0 and text_of(tab, "#ribbon") == "1.6 m"
+  outwait_double_click()
+  press_at(tab, :mouse, on_tape)
+  expect text_of(tab, "#ribbon") == "0.0 m"
+}
+
+test "a second press that slips onto a button doesn't skip a result that has just come up" {
+  set_time_limit(2m)
+  (tab, ahead) = (open_game(number: 2), open_game(number: 2, browser: "other"))
+  cut_well(ahead)
+  _ = see_result(ahead)
+  button = ahead.bounding_box("Another like this")
+  on_button = Place { x: button.x + 10.0, y: button.y + 10.0 }
+
+  // The thread takes 9.5 seconds to unwind.
+  cut_well(tab)
+  wait(9300ms)
+  expect tab.is_visible("The thread unwinds…")
+  press_at(tab, :mouse, on_button - Place { x: 20.0, y: 0.0 })
+  wait(450ms)
+  press_at(tab, :mouse, on_button)
+  expect text_of(tab, "#score") == "90 of 100"
+  outwait_double_click()
+  press_at(tab, :mouse, on_button)
+  expect text_of(tab, "#handfuls") == "12 handfuls left"
+}
+
+test "a second click on a patch throws nothing at a thread that keys have just chosen" {
+  tab = open_game()
+  throw(tab, "E4", "E4")
+
+  // `press_in` would also send a pointercancel, which makes the page forget the first click.
+  tab.focus("Threads")
+  for _ in 0..2 { tab.press("enter") }
+  throw(tab, "E4", "E4")
+  expect text_of(tab, "#handfuls") == "12 handfuls left"
+  outwait_double_click()
+  throw(tab, "E4", "E4")
+  expect text_of(tab, "#handfuls") == "11 handfuls left"
 }
