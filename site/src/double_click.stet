@@ -1,5 +1,6 @@
 // A double click's first press may close a dialog, end a stage or shift the page. Its second then
-// lands on something that the player never aimed at, so that stray press is ignored.
+// lands on something that the player never aimed at, so that stray press is ignored. No control has
+// a guard of its own.
 import browser
 import ./game { Stage }
 import ./rules/puzzle { Puzzle }
@@ -8,12 +9,20 @@ import ./views/masthead { Opened }
 
 // What decides the meaning of a press at some place in the window.
 data Showing {
+  // This shows most changes, but only at the very place of the first press.
   control: browser.Element?,
+
+  // The canvas is always the same control, whichever thread it shows, and whether it throws or
+  // pins.
   puzzle: Puzzle,
   stage: Stage,
+
+  // A first press may be on no control, and a second slip onto one that has just come up beside it.
+  // That happens when the result follows the unwinding, or when a dialog goes. The question about
+  // leaving a day needs no field, since it comes up over the list and they both go together.
   is_unwinding: Bool,
-  is_asking: Bool,
   opened: Opened,
+  is_asking_about_ribbon: Bool,
 }
 
 fn showing_at(x: F64, y: F64) -> Showing {
@@ -22,8 +31,8 @@ fn showing_at(x: F64, y: F64) -> Showing {
     puzzle: game.round.puzzle,
     stage: game.stage,
     is_unwinding: game.ending.is_running,
-    is_asking: guessing.is_asking,
     opened: masthead.opened,
+    is_asking_about_ribbon: guessing.is_asking,
   }
 }
 
@@ -42,7 +51,9 @@ var is_stray = false
 pub fn ignore_strays() {
   document.on_pointerdown(event => judge(event), capture: true)
   document.on_click(
-    event => if @is_stray and is_by_pointer(event) { event.stop_propagation() },
+    event => if (@is_stray and is_by_pointer(event)) or is_second_click_on_cut(event) {
+      event.stop_propagation()
+    },
     capture: true,
   )
 
@@ -81,6 +92,12 @@ fn judge(event: browser.PointerEvent) {
 
 fn restart_pause() {
   if edit @counted is some(last) { last.time = Clock.monotonic() }
+}
+
+// A cut can't be undone, so it takes a click of its own even if nothing has changed, as when the
+// first half of a double click just missed the button. This goes by the system's count of clicks.
+fn is_second_click_on_cut(click: UIEvent) -> Bool {
+  click.detail > 1 and click.target?.as<browser.Element>()?.closest("#cut") is not none
 }
 
 fn is_by_pointer(click: UIEvent) -> Bool { click.detail > 0 }

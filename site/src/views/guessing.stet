@@ -59,17 +59,11 @@ pub view Guessing() {
       if game.round.can_scatter() {
         <button on.click={game.resume_scattering()}>"Scatter more"</button>
       }
-      <button class="primary" disabled={draft.finished() is none} on.click={cut(event)}>
+      <button id="cut" class="primary" disabled={draft.finished() is none} on.click={cut_or_ask()}>
         <Icon name={icons.scissors}/>"Cut the ribbon"
       </button>
     </footer>
   </section>
-}
-
-// This button appears about where another one was. So the second click of a double click doesn't
-// cut.
-fn cut(event: PointerEvent) {
-  if event.click_count <= 1 { cut_or_ask() }
 }
 
 pub live is_asking = cut_or_ask.running
