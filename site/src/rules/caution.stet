@@ -3,8 +3,8 @@ import math
 import ./angle { Lean }
 import ./buffon
 import ./cloth { Patch }
-import ./estimate
-import ./needle { Reading }
+import ./estimate { Tally }
+import ./needle { Reading, readings_in }
 
 // About how far luck may have moved the estimate of the known patches. It's one standard error.
 pub fn margin(readings: [Reading]) -> Int {
@@ -12,8 +12,8 @@ pub fn margin(readings: [Reading]) -> Int {
 }
 
 fn variance_in(readings: [Reading], patch: Patch) -> F64 {
-  own = readings.filter(reading => reading.needle.patch() == patch)
-  rate = estimate.tally(own, patch).rate() else return 0.0
+  own = readings_in(readings, patch)
+  rate = Tally.of(own).rate() else return 0.0
   count = F64(own.size)
 
   // A few needles may agree by chance, so the spread starts from a guess that's worth one needle.
@@ -64,7 +64,7 @@ pub fn is_enough_to_guess(readings: [Reading]) -> Bool {
 // directions, so combed thread will fool it there. Aiming as many at right angles evens them out.
 pub fn lopsided_patches(readings: [Reading]) -> List<Patch> {
   cloth.patches.filter(patch => {
-    own = readings.filter(reading => reading.needle.patch() == patch)
+    own = readings_in(readings, patch)
     var aim = Lean {}
     for reading in own {
       if reading.needle.is_aimed { aim += angle.lean(F64(reading.needle.angle)) }

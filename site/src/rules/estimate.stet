@@ -5,7 +5,7 @@
 // It's solved for L in each patch by itself, and the patches are then added up.
 import ./buffon
 import ./cloth { Patch }
-import ./needle { Reading }
+import ./needle { Reading, readings_in }
 
 // π/2 is taken as 355/226, which is right to seven digits and keeps the sums in whole numbers.
 const half_pi_above = 355
@@ -13,18 +13,15 @@ const half_pi_below = 226
 
 pub data Tally { needles: Int = 0, crossings: Int = 0 }
 
+pub fn Tally.of(readings: [Reading]) -> Tally {
+  Tally { needles: readings.size, crossings: readings.sum(reading => reading.crossings) }
+}
+
 pub fn tally(readings: [Reading], patch: Patch) -> Tally {
   claim result.needles == buffon.needles_in(readings, patch)
   claim result.crossings == buffon.crossings_in(readings, patch)
 
-  Tally {
-    needles: readings.count(reading => reading.needle.patch() == patch),
-    crossings: readings.sum(reading => if reading.needle.patch() == patch {
-      reading.crossings
-    } else {
-      0
-    }),
-  }
+  Tally.of(readings_in(readings, patch))
 }
 
 // What each of a patch's needles counted, highest first.
@@ -41,10 +38,7 @@ pub fn counts_in(readings: [Reading], patch: Patch) -> List<Size> {
   claim result.size == buffon.needles_in(readings, patch)
   claim result.sum() == buffon.crossings_in(readings, patch)
 
-  readings
-    .filter(reading => reading.needle.patch() == patch)
-    .map(reading => reading.crossings)
-    .sorted_by(count => -count)
+  readings_in(readings, patch).map(reading => reading.crossings).sorted_by(count => -count)
 }
 
 // Crossings for each needle.
@@ -84,7 +78,7 @@ pub fn unknown_patches(readings: [Reading]) -> List<Patch> {
     result.has(patch) == (every reading in readings { reading.needle.patch() != patch })
   }
 
-  cloth.patches.filter(patch => not readings.any(reading => reading.needle.patch() == patch))
+  cloth.patches.filter(patch => not readings.any(reading => reading.is_in(patch)))
 }
 
 // What a careless surveyor would get, by averaging all the needles wherever they fell. It's only
@@ -93,6 +87,5 @@ pub fn unweighted_length(readings: [Reading]) -> Int? {
   claim (result is none) == readings.is_empty()
   claim (result else 0) == buffon.plain_average(readings)
 
-  all = Tally { needles: readings.size, crossings: readings.sum(reading => reading.crossings) }
-  all.length_over(cloth.width * cloth.height)
+  Tally.of(readings).length_over(cloth.width * cloth.height)
 }

@@ -5,8 +5,8 @@
 import math
 import ./angle { Angle, Lean }
 import ./cloth { Patch }
-import ./estimate
-import ./needle { Reading }
+import ./estimate { Tally }
+import ./needle { Reading, readings_in }
 
 // How one needle differs from its patch's average, in its direction and in its crossings.
 data Contrast { angle: Angle, turn: Lean, excess: F64, weight: F64 }
@@ -16,8 +16,8 @@ data Contrast { angle: Angle, turn: Lean, excess: F64, weight: F64 }
 const highest_useful_rate = 2.5
 
 fn contrasts_in(readings: [Reading], patch: Patch) -> List<Contrast> {
-  own = readings.filter(reading => reading.needle.patch() == patch)
-  rate = estimate.tally(own, patch).rate() else return []
+  own = readings_in(readings, patch)
+  rate = Tally.of(own).rate() else return []
   if rate == 0.0 or own.all(reading => reading.needle.angle == own[0].needle.angle) { return [] }
 
   var usual = Lean {}

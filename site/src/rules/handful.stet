@@ -9,7 +9,7 @@ import ./angle { Angle }
 import ./cloth { Block, Patch }
 import ./evenness
 import ./geometry { Point }
-import ./needle { Needle, Reading }
+import ./needle { Needle, Reading, readings_in }
 
 pub const size = 12
 
@@ -32,13 +32,13 @@ pub fn scatter(block: Block, fall: Fall, earlier: [Reading], luck: u32) -> List<
   rng.shuffle(edit order)
 
   // The needles are dealt like cards, starting with the patches that have the fewest.
-  order.sort_by(patch => count_in(patch, earlier))
+  order.sort_by(patch => readings_in(earlier, patch).size)
   var needles = List<Needle>()
   for i in 0..size {
     invariant every j, needle in needles { needle.patch() == order[j % order.size] }
 
     patch = order[i % order.size]
-    middle = landing_spot(patch, count_in(patch, earlier) + i / order.size, luck)
+    middle = landing_spot(patch, readings_in(earlier, patch).size + i / order.size, luck)
     needles.push(match fall {
       :any_way => Needle { middle, angle: rng.below(180) }
       :one_way(chosen) => Needle { middle, angle: chosen, is_aimed: true }
@@ -50,10 +50,6 @@ pub fn scatter(block: Block, fall: Fall, earlier: [Reading], luck: u32) -> List<
   }
 
   needles
-}
-
-fn count_in(patch: Patch, readings: [Reading]) -> Int {
-  readings.count(reading => reading.needle.patch() == patch)
 }
 
 // A patch's first needle lands anywhere in it. Each one after that is a fixed stride further on,

@@ -5,13 +5,14 @@ fn unread(needles: [Needle]) -> List<Reading> {
 test "a handful is shared out evenly" (block: Block, fall: Fall, luck: u32) {
   landed = unread(scatter(block, fall, [], luck))
   fair_share = size / block.patches().size
-  expect block.patches().all(patch => fair_share <= count_in(patch, landed) <= fair_share + 1)
+  expect block.patches()
+    .all(patch => fair_share <= readings_in(landed, patch).size <= fair_share + 1)
 }
 
 test "two handfuls over the whole cloth reach every patch" (luck: u32) {
   first = unread(scatter(cloth.whole, :any_way, [], luck))
   both = first + unread(scatter(cloth.whole, :any_way, first, luck))
-  expect cloth.patches.all(patch => count_in(patch, both) == 1)
+  expect cloth.patches.all(patch => readings_in(both, patch).size == 1)
 }
 
 test "a second handful on a patch doesn't land on the first" (patch: Patch, luck: u32) {

@@ -1,4 +1,5 @@
 import ./angle { Angle }
+import ./buffon
 import ./cloth { Patch }
 import ./geometry { Point, Segment, centimeter }
 import ./protractor { is_nearest }
@@ -48,6 +49,20 @@ fn half_of(share: F64) -> Half {
 
 // A needle that has landed, with the number of times that the thread crosses it.
 pub data Reading { needle: Needle, crossings: Size }
+
+pub fn Reading.is_in(self, patch: Patch) -> Bool {
+  claim result == (@needle.patch() == patch)
+
+  patch.has(@needle.middle)
+}
+
+// A patch's own needles, in the order that they fell.
+pub fn readings_in(readings: [Reading], patch: Patch) -> List<Reading> {
+  claim result == readings.filter(reading => reading.needle.patch() == patch)
+  claim result.size == buffon.needles_in(readings, patch)
+
+  readings.filter(reading => reading.is_in(patch))
+}
 
 test "a needle is as long at any angle, to a fifth of a millimeter" (angle: Angle) {
   needle = Needle { middle: Point { x: 0, y: 0 }, angle }
