@@ -11,6 +11,10 @@
   --indigo: #24406e;
   --ribbon: #17756d;
   --thread: #b5352a;
+  --caution: #96330f;
+
+  /* The picture's width over its height, as in drawing/layout.stet. */
+  --picture-ratio: 820 / 720;
 }
 
 body {
@@ -20,7 +24,7 @@ body {
 
 .page {
   /* The picture's column is as large as it can be without scrolling, but not too narrow. */
-  --picture-width: max(34rem, (100dvh - 4.5rem) * 820 / 720);
+  --picture-width: max(34rem, (100dvh - 4.5rem) * var(--picture-ratio));
   max-width: calc(var(--picture-width) + 27.5rem);
   margin-inline: auto;
   padding: 0 1rem 0.5rem;
@@ -49,10 +53,12 @@ main {
   align-items: start;
 }
 
+/* The picture. */
+
 canvas {
   display: block;
   width: 100%;
-  aspect-ratio: 820 / 720;
+  aspect-ratio: var(--picture-ratio);
   touch-action: none;
   user-select: none;
 }
@@ -61,7 +67,7 @@ canvas.playable { cursor: crosshair; }
 canvas:focus-visible { outline: 2px solid #ffe296; outline-offset: -2px; border-radius: 0.5rem; }
 
 /* The whole picture fits the window. It takes every touch, so it leaves some room to scroll by. */
-.worktable { position: sticky; top: 0; width: min(100%, (100svh - 3rem) * 820 / 720); margin-inline: auto; }
+.worktable { position: sticky; top: 0; width: min(100%, (100svh - 3rem) * var(--picture-ratio)); margin-inline: auto; }
 .keys { display: none; position: absolute; inset: auto 0 0.4rem; margin: 0; color: #ffe296; font-size: 0.85rem; text-align: center; pointer-events: none; }
 canvas.playable:focus-visible ~ .keys { display: block; }
 
@@ -131,23 +137,12 @@ canvas.playable:focus-visible ~ .keys { display: block; }
 .sheet .label :is(p, span) { color: #d3ddf0; font-size: 0.8rem; }
 .sheet .label p.seen { color: #ffe296; }
 
+/* The controls for scattering and guessing. */
+
 .pincushion { display: grid; justify-items: end; font-size: 0.78rem; color: var(--faded-ink); }
 .pins { display: flex; gap: 3px; }
 .pins i { width: 8px; height: 8px; border-radius: 50%; background: var(--thread); }
 .pins i.spent { background: var(--rule); }
-
-/* How a day stands, above the thread's label. */
-
-.sheet > .standing { gap: 0.3rem; padding-block: 0.6rem; }
-.sheet > .standing + .label { border-top: none; border-radius: 0; }
-.standing header { font-size: 0.85rem; }
-.standing p > span { display: block; }
-.standing p.seen { color: #96330f; }
-.standing .pins { justify-content: space-between; gap: 0; }
-.standing .pins i { width: 7px; height: 7px; }
-
-main.day-done { grid-template-columns: minmax(0, 30rem); justify-content: center; }
-.day-card tr { --row-background: var(--paper); }
 
 .falls { display: flex; flex-wrap: wrap; align-items: center; gap: 0.6rem; }
 .falls .segmented { flex: none; }
@@ -164,7 +159,7 @@ main.day-done { grid-template-columns: minmax(0, 30rem); justify-content: center
 .sheet .guesses > div { display: flex; flex-wrap: wrap; align-items: center; min-height: 2rem; }
 .guesses dt { width: 3.9rem; }
 .guesses output { min-width: 3.3em; }
-.guesses .missing { color: #96330f; }
+.guesses .missing { color: var(--caution); }
 
 /* The notebook, and the results. */
 
@@ -178,7 +173,7 @@ main.day-done { grid-template-columns: minmax(0, 30rem); justify-content: center
 .figure.unknown { color: var(--faded-ink); font-style: italic; }
 .figure .direction { display: inline; margin-left: 0.4rem; vertical-align: -0.35rem; }
 .note { color: var(--faded-ink); font-size: 0.8rem; line-height: 1.35; }
-.sheet .note.caution { margin-top: 0.45rem; padding-left: 0.5rem; border-left: 2px solid; color: #96330f; }
+.sheet .note.caution { margin-top: 0.45rem; padding-left: 0.5rem; border-left: 2px solid; color: var(--caution); }
 
 .results .figure { display: flex; align-items: baseline; justify-content: space-between; }
 #score { flex: none; color: var(--thread); font: 2.3rem/1 var(--font-heading); }
@@ -190,6 +185,21 @@ main.day-done { grid-template-columns: minmax(0, 30rem); justify-content: center
 .bars .well { display: flex; align-items: end; justify-content: center; width: 100%; height: 2.2rem; border-bottom: 1px solid var(--faded-ink); color: var(--faded-ink); }
 .bars i { width: 70%; border-radius: 2px 2px 0 0; background: #d99a2b; transition: height 0.3s; }
 .bars .direction { width: 1.35rem; margin-top: 2px; }
+
+/* How a day stands, above the thread's label. */
+
+.sheet > .standing { gap: 0.3rem; padding-block: 0.6rem; }
+.sheet > .standing + .label { border-top: none; border-radius: 0; }
+.standing header { font-size: 0.85rem; }
+.standing p > span { display: block; }
+.standing p.seen { color: var(--caution); }
+.standing .pins { justify-content: space-between; gap: 0; }
+.standing .pins i { width: 7px; height: 7px; }
+
+/* The day's card, which takes the place of the picture. */
+
+main.day-done { grid-template-columns: minmax(0, 30rem); justify-content: center; }
+.day-card tr { --row-background: var(--paper); }
 
 /* The dialogs. */
 
@@ -230,14 +240,15 @@ dialog.paper:has(.ledger) { width: min(56rem, 100vw - 1rem); }
 .threads .best { color: var(--ribbon); font-size: 0.8rem; }
 .threads .note { grid-column: 1 / -1; }
 
+/* Small windows. In a narrow one, the sheet goes below the picture. */
+
 @media (width < 56rem) {
   .worktable { position: relative; }
   .sheet { margin: 0.25rem 0.5rem; }
   .page { padding-inline: 0; }
-  .masthead { padding-inline: 0.75rem 0.25rem; }
-  h1 { font-size: 1.05rem; line-height: 1.1; }
-  .masthead { gap: 0; min-height: 3rem; }
+  .masthead { gap: 0; min-height: 3rem; padding-inline: 0.75rem 0.25rem; }
   .masthead button { padding-inline: 0.55rem; }
+  h1 { font-size: 1.05rem; line-height: 1.1; }
   main { grid-template-columns: minmax(0, 1fr); gap: 0; }
 }
 
