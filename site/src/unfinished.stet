@@ -88,9 +88,9 @@ pub helper keeper(on.outside_change) {
     })
   }
 
-  // Playing any other thread ends the single round, though just looking at one doesn't. A throw at
-  // another single round replaces it. After a throw in a day it has to be forgotten, or an address
-  // with no link would open it in place of that day.
+  // A throw at any other thread ends the single round, though just looking at one doesn't. Another
+  // single round is kept in its place. A day isn't, so the round has to be forgotten, or an address
+  // with no link would still open it and not the day.
   pub fn note_throw(thrown: Progress) {
     if thrown.day is not none { forget_single() }
   }
